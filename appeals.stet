@@ -1,12 +1,20 @@
-// Holds toll class appeals for a review window, decides each once, and refunds what was
-// overcharged.
+// Holds toll class appeals for a review window, decides each once, and refunds the overcharge.
 
 pub module
 
 must be proved
 must only panic explicitly
 
+import ./core/appeal
 import ./core/pricing
 
-pub type Rate = pricing.Rate
+pub type Appeal = appeal.Appeal
+pub type AppealId = appeal.AppealId
+pub type Cents = appeal.Cents
+pub type Class = appeal.Class
 pub type Kilometres = pricing.Kilometres
+pub type Rate = pricing.Rate
+pub type Refusal = appeal.Refusal
+pub type Segment = appeal.Segment
+pub type SegmentId = appeal.SegmentId
+pub type TripId = appeal.TripId
