@@ -5,6 +5,7 @@ pub module
 must be proved
 must only panic explicitly
 
+import ./core/account
 import ./core/appeal
 import ./core/pricing
 
@@ -14,6 +15,7 @@ pub type Cents = appeal.Cents
 pub type Class = appeal.Class
 pub type Kilometres = pricing.Kilometres
 pub type Rate = pricing.Rate
+pub type Refund = account.Refund
 pub type Refusal = appeal.Refusal
 pub type Segment = appeal.Segment
 pub type SegmentId = appeal.SegmentId

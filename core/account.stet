@@ -1,0 +1,67 @@
+// The refunds that one trip has been granted.
+
+import ./appeal { Appeal, AppealId, Cents, Segment, SegmentId, TripId, refund_cents }
+
+pub data Refund { appeal: AppealId, trip: TripId, segments: Set<SegmentId>, cents: Cents }
+
+pub type Account {
+  pub readonly refunds: List<Refund> = [],
+  pub readonly charge: Cents = 0,  // According to the last appeal that was refunded.
+  total: Cents = 0,
+}
+  claim @total == @refunds.sum(refund => refund.cents) and @total <= @charge
+  // No two refunds share a segment.
+  claim every j in 0..@refunds.size {
+    every i in 0..j {
+      every id in @refunds[j].segments { not @refunds[i].segments.has(id) }
+    }
+  }
+
+pub fn Account.has_refunded(self, id: SegmentId) -> Bool {
+  claim result == any refund in @refunds { refund.segments.has(id) }
+
+  @refunds.any(refund => refund.segments.has(id))
+}
+
+// The refund that upholding the appeal would bring: what its segments are worth, apart from those
+// that have been refunded, up to what's left of the trip's charge.
+pub spec fn Account.due_for(self, appeal: Appeal) -> Int {
+  open = appeal.segments.filter(segment => not @has_refunded(segment.id))
+  left = appeal.trip_charge - @refunds.sum(refund => refund.cents)
+  max(0, min(open.sum(segment => segment.worth(appeal.claimed)), left))
+}
+
+// Records the refund for an upheld appeal. If that comes to nothing, no segment is used up.
+pub fn Account.grant(edit self, appeal: Appeal) -> Refund? {
+  proved require appeal.is_well_formed()
+  claim (result is none) == ((old self).due_for(appeal) == 0)
+  claim if result is none { identical(self, old self) }
+  claim if result is some(refund) {
+    refund.cents == (old self).due_for(appeal)
+      and refund.appeal == appeal.id
+      and refund.trip == appeal.trip
+      and identical(@refunds, old @refunds + [refund])
+      and @charge == appeal.trip_charge
+  }
+
+  // The refund names just the segments that it was worked out from.
+  claim if result is some(refund) {
+    every id: SegmentId {
+      refund.segments.has(id)
+        == (appeal.segments.any(segment => segment.id == id) and not (old self).has_refunded(id))
+    }
+  }
+
+  if @total >= appeal.trip_charge { return none }
+
+  open = appeal.segments.filter(segment => not @has_refunded(segment.id))
+  cents = refund_cents(open, appeal.claimed, limit: appeal.trip_charge - @total)
+  if cents == 0 { return none }
+
+  segments = Set.of(open.map(segment => segment.id))
+  refund = Refund { appeal: appeal.id, trip: appeal.trip, segments, cents }
+  @charge = appeal.trip_charge
+  @total += cents
+  @refunds.push(refund)
+  refund
+}
