@@ -17,6 +17,8 @@ pub type Account {
     }
   }
 
+pub fn Account.new() -> Account { Account {} }
+
 pub fn Account.has_refunded(self, id: SegmentId) -> Bool {
   claim result == any refund in @refunds { refund.segments.has(id) }
 

@@ -1,7 +1,7 @@
 import ./samples { car_appeal, segment }
 
 test "a second appeal only gets the segments that the first didn't" {
-  var account = Account {}
+  var account = Account.new()
   expect account.grant(car_appeal("1", [segment("a", 10), segment("b", 20)]))?.cents == 600
   expect account.grant(car_appeal("2", [segment("b", 20), segment("c", 5)]))
     == Refund { appeal: "2", trip: "trip", segments: Set.of([SegmentId("c")]), cents: 100 }
@@ -9,20 +9,20 @@ test "a second appeal only gets the segments that the first didn't" {
 }
 
 test "the trip's charge limits all of its refunds together" {
-  var account = Account {}
+  var account = Account.new()
   expect account.grant(car_appeal("1", [segment("a", 10)], trip_charge: 250))?.cents == 200
   expect account.grant(car_appeal("2", [segment("b", 10)], trip_charge: 250))?.cents == 50
   expect account.grant(car_appeal("3", [segment("c", 10)], trip_charge: 250)) is none
 }
 
 test "a charge that has been corrected to less than was refunded leaves nothing to refund" {
-  var account = Account {}
+  var account = Account.new()
   expect account.grant(car_appeal("1", [segment("a", 10)], trip_charge: 900))?.cents == 200
   expect account.grant(car_appeal("2", [segment("b", 10)], trip_charge: 150)) is none
 }
 
 test "an appeal that comes to nothing leaves its segments open" {
-  var account = Account {}
+  var account = Account.new()
   expect account.grant(car_appeal("1", [segment("a", 10, truck: 30, car: 30)])) is none
   expect account.grant(car_appeal("2", [segment("a", 10)]))?.cents == 200
 }

@@ -1,0 +1,115 @@
+// Every appeal that has been filed, and what has come of it. It's plain data, and uses no ports.
+
+import ./account { Account, Refund }
+import ./appeal { Appeal, AppealId, Refusal, SegmentId, TripId }
+
+// What the roadside images showed. `inconclusive` is for when they couldn't be checked.
+pub type Verdict = upheld | rejected | inconclusive
+
+pub type ReasonClosed = rejected | inconclusive | nothing_to_refund
+pub type Status = waiting | closed(ReasonClosed) | owed(Refund) | paid(Refund)
+
+pub fn Status.refund(self) -> Refund? {
+  match self {
+    :waiting | :closed(_) => none
+    :owed(refund) | :paid(refund) => refund
+  }
+}
+
+pub data Case { appeal: Appeal, review_ends: Moment, status: Status }
+
+pub type Book {
+  pub readonly cases: Map<AppealId, Case> = Map(),
+  pub readonly accounts: Map<TripId, Account> = Map(),
+}
+  claim every id, case in @cases { case.appeal.id == id and case.appeal.is_well_formed() }
+  // Each refund is in its trip's account, whose rules therefore cover it.
+  claim every id, case in @cases {
+    if case.status.refund() is some(refund) {
+      refund.appeal == id
+        and refund.trip == case.appeal.trip
+        and @accounts.get(refund.trip) is some(account)
+        and account.refunds.has(refund)
+    }
+  }
+  claim every method { @continues(old self) }
+
+pub fn Book.new() -> Book { Book {} }
+
+// No appeal has been lost or altered, and the only change to an outcome is that a refund is paid.
+pub spec fn Book.continues(self, earlier: Book) -> Bool {
+  every id, was in earlier.cases {
+    @cases.get(id) is some(case)
+      and identical(case.appeal, was.appeal)
+      and case.review_ends == was.review_ends
+      and (was.status is :waiting
+        or identical(case.status, was.status)
+        or (was.status is :owed(owed) and case.status is :paid(paid) and identical(owed, paid)))
+  }
+}
+
+pub spec fn Book.differs_only_at(self, earlier: Book, id: AppealId) -> Bool {
+  every other: AppealId {
+    other == id or identical(@cases.get(other), earlier.cases.get(other))
+  }
+}
+
+pub fn Book.status(self, id: AppealId) -> Status? { @cases.get(id)?.status }
+
+pub fn Book.is_due(self, id: AppealId, now: Moment) -> Bool {
+  @cases.get(id) is some(case) and case.status is :waiting and now >= case.review_ends
+}
+
+pub fn Book.file(edit self, take appeal: Appeal, review_ends: Moment) fails Refusal {
+  claim succeeds == (appeal.is_well_formed() and not (old @cases).has(appeal.id))
+  claim if succeeds {
+    identical(@cases.get(appeal.id), Case { appeal, review_ends, status: :waiting })
+  } else {
+    identical(self, old self)
+  }
+
+  claim @differs_only_at(old self, appeal.id)
+
+  if @cases.has(appeal.id) { fail :already_filed }
+  if appeal.refusal() is some(refusal) { fail refusal }
+  @cases[appeal.id] = Case { appeal, review_ends, status: :waiting }
+}
+
+// Whether `status` is what the verdict should make of the appeal, given the refunds so far.
+pub spec fn Book.is_outcome(self, appeal: Appeal, verdict: Verdict, status: Status) -> Bool {
+  due = (@accounts.get(appeal.trip) else Account.new()).due_for(appeal)
+  match verdict {
+    :rejected => status is :closed(:rejected)
+    :inconclusive => status is :closed(:inconclusive)
+    :upheld if due == 0 => status is :closed(:nothing_to_refund)
+    :upheld => status is :owed(refund) and refund.cents == due
+  }
+}
+
+pub fn Book.decide(edit self, id: AppealId, verdict: Verdict) {
+  proved require @status(id) is some(:waiting)
+  claim @cases.get(id) is some(case) and (old self).is_outcome(case.appeal, verdict, case.status)
+  claim @differs_only_at(old self, id)
+
+  edit case = @cases.get(id) else panic("only an appeal that was filed is decided")
+  case.status = match verdict {
+    :rejected => :closed(:rejected)
+    :inconclusive => :closed(:inconclusive)
+    :upheld => match @accounts.get_or_insert(case.appeal.trip, Account.new()).grant(case.appeal) {
+      some(refund) => :owed(refund)
+      none => :closed(:nothing_to_refund)
+    }
+  }
+}
+
+// The harm itself: two appeals for one trip never both hold a refund for the same segment.
+pub proof fn no_segment_is_refunded_twice(book: Book, a: AppealId, b: AppealId, id: SegmentId) {
+  require a != b
+  claim if book.cases.get(a) is some(one)
+      and one.status.refund() is some(first)
+      and book.cases.get(b) is some(other)
+      and other.status.refund() is some(second)
+      and one.appeal.trip == other.appeal.trip {
+    not (first.segments.has(id) and second.segments.has(id))
+  }
+}

@@ -1,0 +1,42 @@
+import ./samples { car_appeal, segment }
+
+fn noon() -> Moment { Moment.epoch() + 12h }
+
+fn Book.cents(self, id: AppealId) -> Int? { (try @status(id)).refund()?.cents }
+
+test "an appeal is due from the moment that its window ends, until it's decided" {
+  var book = Book.new()
+  book.file(car_appeal("1", [segment("a", 10)]), noon())
+  expect not book.is_due("1", noon() - 1us) and book.is_due("1", noon())
+  expect not book.is_due("unknown", noon())
+
+  book.decide("1", each(Verdict.all))
+  expect not book.is_due("1", noon())
+}
+
+test "a refused appeal leaves no trace" {
+  var book = Book.new()
+  expect book.file(car_appeal("1", []), noon()) fails :no_segments
+  expect book.status("1") is none
+
+  book.file(car_appeal("1", [segment("a", 10)]), noon())
+  expect book.file(car_appeal("1", [segment("b", 99)]), noon()) fails :already_filed
+  book.decide("1", :upheld)
+  expect book.cents("1") == 200
+}
+
+test "only a refund uses up a segment, and only on its own trip" {
+  var book = Book.new()
+  for id in [AppealId("1"), "2", "3", "4"] { book.file(car_appeal(id, [segment("a", 10)]), noon()) }
+  book.file(car_appeal("5", [segment("a", 10)], trip: "return trip"), noon())
+
+  book.decide("1", :rejected)
+  book.decide("2", :inconclusive)
+  for id in [AppealId("3"), "4", "5"] { book.decide(id, :upheld) }
+
+  expect book.status("1") == :closed(:rejected)
+  expect book.status("2") == :closed(:inconclusive)
+  expect book.cents("3") == 200
+  expect book.status("4") == :closed(:nothing_to_refund)
+  expect book.cents("5") == 200
+}
