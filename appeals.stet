@@ -5,6 +5,8 @@ pub module
 must be proved
 must only panic explicitly
 
+import clock
+import tasks
 import ./core/account
 import ./core/appeal
 import ./core/book
@@ -25,3 +27,121 @@ pub type SegmentId = appeal.SegmentId
 pub type Status = book.Status
 pub type TripId = appeal.TripId
 pub type Verdict = book.Verdict
+
+// Checks an appeal's roadside images. It may use ports and wait. It gets only one try, so it should
+// return `:inconclusive` if it can't reach the images.
+pub type Decision = later fn(Appeal) -> Verdict
+
+// How long an appeal waits between being filed and being decided.
+pub type Window = Duration where it >= 0s
+
+// `place` is the number of appeals that were filed before this one.
+type Pending { id: AppealId, due: Moment, place: Size, decision: Decision }
+
+fn goes_first(a: Pending, b: Pending) -> Bool {
+  a.due < b.due or (a.due == b.due and a.place < b.place)
+}
+
+// Takes appeals from filing to refund. It stores decisions, so it has to live inside
+// `runs.keeping` or `runs.scope`. It's unique because a copy would run each of them again.
+pub unique type Desk { pub readonly window: Window, book: book.Book, queue: Heap<Pending> }
+  claim is_heap(@queue.items(), goes_first)
+  // The queue holds each waiting appeal once, and nothing else.
+  claim every pending in @queue.items() {
+    @book.cases.get(pending.id) is some(case) and case.review_ends == pending.due
+  }
+  claim every id, case in @book.cases {
+    @queue.items().count(pending => pending.id == id) == if case.status is :waiting { 1 } else { 0 }
+  }
+  claim every method { @book.continues(old @book) }
+
+pub fn Desk.new(window: Window) -> Desk uses nothing {
+  Desk { window, book: book.Book.new(), queue: Heap() }
+}
+
+// The appeal that was filed with this id, the end of its review window, and its status.
+pub fn Desk.case(self, id: AppealId) -> read Case? uses nothing { @book.cases.get(id) }
+
+pub fn Desk.status(self, id: AppealId) -> Status? uses nothing { @book.status(id) }
+
+// Queues the appeal, and stores its decision. Returns when its review window will end.
+pub fn Desk.file(edit self, take appeal: Appeal, take decision: Decision) -> Moment fails Refusal
+    uses Clock.now {
+  claim succeeds == (appeal.is_well_formed() and not (old @book).cases.has(appeal.id))
+  claim if succeeds {
+    last Clock.now returned now
+      and result == now + @window
+      and identical(@case(appeal.id), Case { appeal, review_ends: result, status: :waiting })
+  } else {
+    identical(@book, old @book)
+  }
+
+  claim @book.differs_only_at(old @book, appeal.id)
+
+  pending = Pending { id: appeal.id, due: Clock.now() + @window, place: @book.cases.size, decision }
+  due = pending.due
+  @book.file(appeal, due)
+  @queue.push(pending, goes_first)
+  due
+}
+
+// When the next review window ends, or none if no appeal is waiting.
+pub fn Desk.next_due(self) -> Moment? uses nothing {
+  claim every _, case in @book.cases {
+    if case.status is :waiting { result is some(due) and due <= case.review_ends }
+  }
+
+  @queue.peek()?.due
+}
+
+// Sleeps until the next review window has ended. Returns false if no appeal is waiting, or if the
+// task is canceled first.
+pub fn Desk.wait_until_due(self) -> Bool uses Clock.now, tasks, Timer {
+  due = @next_due() else return false
+  clock.sleep_until(due) is :woke and not tasks.is_canceled()
+}
+
+// Runs the decision of the appeal whose window ended first, and returns its id. An upheld appeal's
+// refund is then owed. Returns none if no window has ended, or if the task has been canceled.
+pub fn Desk.decide_next(edit self) -> AppealId? uses Clock.now, tasks {
+  // One decision runs at most, and only for a waiting appeal whose window has ended.
+  claim run_decision.calls.size <= 1
+  claim before run_decision(appeal, _) {
+    last Clock.now returned now and (old @book).is_due(appeal.id, now)
+  }
+
+  // That appeal gets the verdict's outcome, so it's never waiting again.
+  claim every run_decision(appeal, _) returned verdict {
+    result == appeal.id
+      and identical((old self).case(appeal.id)?.appeal, appeal)
+      and @status(appeal.id) is some(status)
+      and (old @book).is_outcome(appeal, verdict, status)
+  }
+
+  claim match result {
+    some(id) => run_decision called and @book.differs_only_at(old @book, id)
+    none => identical(@book, old @book)
+  }
+
+  // No appeal is held up once its window has ended.
+  claim if result is none {
+    is_canceled returned true
+      or (last Clock.now returned now and every id, _ in @book.cases { not @book.is_due(id, now) })
+  }
+
+  // A canceled task can't reach the images, so it would waste each decision's only try.
+  if is_canceled() { return none }
+
+  now = Clock.now()
+  if now < try @next_due() { return none }
+
+  pending = @queue.pop(goes_first) else panic("the queue has an appeal that is due")
+  case = @book.cases.get(pending.id) else panic("each appeal in the queue is in the book")
+  verdict = run_decision(case.appeal, pending.decision)
+  @book.decide(pending.id, verdict)
+  pending.id
+}
+
+// These two are here for the claims, which can't name a stored function or one from `tasks`.
+fn run_decision(appeal: Appeal, decision: Decision) -> Verdict { decision(appeal) }
+fn is_canceled() -> Bool { tasks.is_canceled() }
