@@ -6,6 +6,7 @@ must be proved
 must only panic explicitly
 
 import clock
+import net
 import tasks
 import ./core/account
 import ./core/appeal
@@ -35,6 +36,14 @@ pub type Decision = later fn(Appeal) -> Verdict
 // How long an appeal waits between being filed and being decided.
 pub type Window = Duration where it >= 0s
 
+// The back office provides this port, and calls it in the function that it gives `post_refunds`. So
+// it's the back office that names the host, and this package needs no access to the network.
+pub port Payments {
+  // A refund is sent again until it's `posted`, since an answer can be lost. So the provider has to
+  // pay just once for each `refund.appeal`, as by using that as an idempotency key.
+  post(host: net.Host, refund: Refund) dials host, keeps within 30s -> posted | failed
+}
+
 // `place` is the number of appeals that were filed before this one.
 type Pending { id: AppealId, due: Moment, place: Size, decision: Decision }
 
@@ -44,7 +53,12 @@ fn goes_first(a: Pending, b: Pending) -> Bool {
 
 // Takes appeals from filing to refund. It stores decisions, so it has to live inside
 // `runs.keeping` or `runs.scope`. It's unique because a copy would run each of them again.
-pub unique type Desk { pub readonly window: Window, book: book.Book, queue: Heap<Pending> }
+pub unique type Desk {
+  pub readonly window: Window,
+  book: book.Book,
+  queue: Heap<Pending>,
+  unposted: Set<AppealId>,
+}
   claim is_heap(@queue.items(), goes_first)
   // The queue holds each waiting appeal once, and nothing else.
   claim every pending in @queue.items() {
@@ -53,10 +67,11 @@ pub unique type Desk { pub readonly window: Window, book: book.Book, queue: Heap
   claim every id, case in @book.cases {
     @queue.items().count(pending => pending.id == id) == if case.status is :waiting { 1 } else { 0 }
   }
+  claim every id: AppealId { @unposted.has(id) == (@book.status(id) is some(:owed(_))) }
   claim every method { @book.continues(old @book) }
 
 pub fn Desk.new(window: Window) -> Desk uses nothing {
-  Desk { window, book: book.Book.new(), queue: Heap() }
+  Desk { window, book: book.Book.new(), queue: Heap(), unposted: Set() }
 }
 
 // The appeal that was filed with this id, the end of its review window, and its status.
@@ -139,9 +154,56 @@ pub fn Desk.decide_next(edit self) -> AppealId? uses Clock.now, tasks {
   case = @book.cases.get(pending.id) else panic("each appeal in the queue is in the book")
   verdict = run_decision(case.appeal, pending.decision)
   @book.decide(pending.id, verdict)
+  if @book.status(pending.id) is some(:owed(_)) { @unposted.add(pending.id) }
   pending.id
 }
 
-// These two are here for the claims, which can't name a stored function or one from `tasks`.
+// Sends each refund that is owed, and returns how many are still owed afterward. Those are sent
+// again by the next call. Pass `refund => Payments.post(host, refund)`.
+pub fn Desk.post_refunds(edit self, send: fn(Refund) -> Payments.post) -> Size {
+  // Only what's owed is sent, and a refund is paid exactly when its posting is confirmed.
+  claim before send_refund(refund, _) { (old @book).status(refund.appeal) == :owed(refund) }
+  claim before send_refund(refund, _) {
+    every send_refund(earlier, _) returned _ { earlier.appeal != refund.appeal }
+  }
+
+  claim every id, was in old @book.cases {
+    if was.status is :owed(_) {
+      (@status(id) is some(:paid(_)))
+        == any send_refund(refund, _) returned :posted { refund.appeal == id }
+    } else {
+      identical(@case(id), was)
+    }
+  }
+
+  // None is left out, unless the task is canceled.
+  claim send_refund returned :canceled or every id in old @unposted {
+    any send_refund(refund, _) returned _ { refund.appeal == id }
+  }
+
+  ids = @unposted.keys()
+  for at, id in ids {
+    invariant every i in at..ids.size { identical(@case(ids[i]), (old self).case(ids[i])) }
+    invariant every send_refund(sent, _) returned _ { ids[..at].has(sent.appeal) }
+    invariant every i in 0..at {
+      any send_refund(sent, _) returned _ { sent.appeal == ids[i] }
+    }
+
+    some(:owed(refund)) = @book.status(id) else panic("each unposted refund is owed")
+    match send_refund(refund, send) {
+      :posted => {
+        @book.mark_paid(id)
+        @unposted.swap_remove(id)
+      }
+      :failed | :timed_out | :malformed | :cut_short(_) => {}
+      :canceled => break
+    }
+  }
+
+  @unposted.size
+}
+
+// These three are here for the claims, which can't name a stored function or one from `tasks`.
 fn run_decision(appeal: Appeal, decision: Decision) -> Verdict { decision(appeal) }
+fn send_refund(refund: Refund, send: fn(Refund) -> Payments.post) -> Payments.post { send(refund) }
 fn is_canceled() -> Bool { tasks.is_canceled() }

@@ -1,4 +1,5 @@
 import runs
+import sim
 import ./core/samples { car_appeal, segment }
 
 port Images {
@@ -93,5 +94,84 @@ test "a canceled task leaves the appeals waiting" {
     })
 
     expect desk.status("1") == :waiting and Images.check never called
+  })
+}
+
+// Pays once for each appeal, as the port asks of its provider.
+shared type FakeBank { paid: Map<AppealId, Cents> = Map() }
+
+FakeBank is Payments {
+  fn post(edit self, _host: net.Host, refund: Refund) -> Payments.post {
+    if sim.should_fail("post") { return :failed }
+    if not @paid.has(refund.appeal) { @paid[refund.appeal] = refund.cents }
+    :posted
+  }
+}
+
+with Payments = FakeBank {}
+
+fn Desk.post(edit self) -> Size {
+  @post_refunds(refund => Payments.post("pay.example", refund))
+}
+
+// Files and upholds an appeal for 200 cents, on a trip of its own.
+fn Desk.uphold(edit self, id: AppealId) {
+  _ = @file(car_appeal(id, [segment("a", 10)], trip: TripId(Text(id))), _ => :upheld)
+  expect @decide_next() == id
+}
+
+test "a refund is posted once, and an appeal that is closed or waiting posts nothing" {
+  runs.keeping(() => {
+    var desk = Desk.new(0s)
+    desk.uphold("1")
+    _ = desk.file(car_appeal("2", [segment("a", 10)]), _ => :rejected)
+    expect desk.decide_next() == "2"
+    _ = desk.file_trip("3")
+
+    expect desk.post() == 0 and desk.post() == 0
+    expect Payments.post.calls.size == 1 and Payments.paid.get("1") == 200
+    expect desk.status("1") is some(:paid(Refund { cents: 200, .. }))
+  })
+}
+
+test "a refund that isn't confirmed stays owed, and holds up no other" {
+  Payments.post.answer_next(each(:failed, :timed_out, :malformed, :cut_short(:posted)))
+  runs.keeping(() => {
+    var desk = Desk.new(0s)
+    desk.uphold("1")
+    desk.uphold("2")
+    expect desk.post() == 1
+    expect desk.status("1") is some(:owed(_)) and desk.status("2") is some(:paid(_))
+
+    expect desk.post() == 0 and Payments.post.calls.size == 3
+    expect Payments.post.calls[2].args.refund == Payments.post.calls[0].args.refund
+  })
+}
+
+test "a canceled task stops posting" {
+  Payments.post.answer_next(:canceled)
+  runs.keeping(() => {
+    var desk = Desk.new(0s)
+    desk.uphold("1")
+    desk.uphold("2")
+    expect desk.post() == 2 and Payments.post.calls.size == 1
+  })
+}
+
+test "whatever happens to the payments, each refund is paid in the end" {
+  runs.keeping(() => {
+    var desk = Desk.new(0s)
+    ids = [AppealId("1"), "2", "3"]
+    for id in ids { desk.uphold(id) }
+
+    simulate(() => {
+      for _ in 0..2 { _ = desk.post() }
+    })
+
+    for id in ids {
+      if desk.status(id) is some(:paid(_)) { expect Payments.paid.has(id) }
+    }
+
+    expect desk.post() == 0 and Payments.paid.values() == [200, 200, 200]
   })
 }

@@ -102,6 +102,16 @@ pub fn Book.decide(edit self, id: AppealId, verdict: Verdict) {
   }
 }
 
+pub fn Book.mark_paid(edit self, id: AppealId) {
+  proved require @status(id) is some(:owed(_))
+  claim @status(id) is some(:paid(_))
+  claim @differs_only_at(old self, id)
+
+  edit case = @cases.get(id) else panic("only an appeal that was filed is paid")
+  :owed(refund) = case.status else panic("only a refund that is owed is paid")
+  case.status = :paid(refund)
+}
+
 // The harm itself: two appeals for one trip never both hold a refund for the same segment.
 pub proof fn no_segment_is_refunded_twice(book: Book, a: AppealId, b: AppealId, id: SegmentId) {
   require a != b
