@@ -5,6 +5,7 @@ pub module
 must be proved
 must only panic explicitly
 
+import bytes { Bytes }
 import clock
 import net
 import tasks
@@ -72,6 +73,51 @@ pub unique type Desk {
 
 pub fn Desk.new(window: Window) -> Desk uses nothing {
   Desk { window, book: book.Book.new(), queue: Heap(), unposted: Set() }
+}
+
+data Saved { cases: List<Case> }
+Saved is Bytes { is_saved = true }
+
+// Everything that a restart needs, apart from the decisions, which can't be saved. Store it after
+// filing, and between `decide_next` and `post_refunds`: a refund that was posted but not stored is
+// unknown to the next desk, which could grant its segments again.
+pub fn Desk.save(self) -> List<u8> uses nothing {
+  bytes.encode(Saved { cases: @book.cases.values() })
+}
+
+// The bytes aren't from `Desk.save`, or what they hold breaks a rule.
+pub data Unreadable {}
+
+// Carries on from what `save` returned. Each appeal that was waiting keeps the end of its window,
+// and gets `decision`. `window` is for the appeals that are filed from now on.
+pub fn Desk.resume(saved: [u8], window: Window, decision: Decision) -> Desk fails Unreadable
+    uses nothing {
+  claim if succeeds {
+    bytes.try_decode<Saved>(saved) is some(was) and identical(result.book.cases.values(), was.cases)
+  }
+
+  Saved { cases } = bytes.try_decode<Saved>(saved) else fail Unreadable {}
+  var desk = Desk.new(window)
+  for case in cases {
+    if not desk.restore(case, decision) { fail Unreadable {} }
+  }
+
+  desk
+}
+
+fn Desk.restore(edit self, case: Case, decision: Decision) -> Bool {
+  id = case.appeal.id
+  place = @book.cases.size
+  if not @book.restore(case) { return false }
+  prove @queue.items().count(pending => pending.id == id) == 0
+
+  match case.status {
+    :waiting => @queue.push(Pending { id, due: case.review_ends, place, decision }, goes_first)
+    :owed(_) => @unposted.add(id)
+    :closed(_) | :paid(_) => {}
+  }
+
+  true
 }
 
 // The appeal that was filed with this id, the end of its review window, and its status.

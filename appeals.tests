@@ -175,3 +175,68 @@ test "whatever happens to the payments, each refund is paid in the end" {
     expect desk.post() == 0 and Payments.paid.values() == [200, 200, 200]
   })
 }
+
+test "a resumed desk carries on where the saved one was" {
+  Images.check.answer_next(:ok(:upheld))
+  saved = runs.keeping(() => {
+    var desk = Desk.new(1h)
+    for id in [AppealId("paid"), "owed"] {
+      _ = desk.file(car_appeal(id, [segment(SegmentId(Text(id)), 10)]), _ => :upheld)
+    }
+
+    expect desk.wait_until_due() and desk.decide_next() == "paid" and desk.post() == 0
+    expect desk.decide_next() == "owed"
+
+    segments = [segment("paid", 10), segment("owed", 10), segment("new", 1)]
+    _ = desk.file(car_appeal("waiting", segments), check_images)
+    desk.save()
+  })
+
+  runs.keeping(() => {
+    var desk = Desk.resume(saved, 0s, check_images)
+    expect desk.file_trip("paid") fails :already_filed
+    expect desk.decide_next() is none and desk.next_due() == Clock.now() + 1h
+    expect desk.wait_until_due() and desk.decide_next() == "waiting" and desk.post() == 0
+  })
+
+  expect Payments.post.calls.map(call => call.args.refund.cents) == [200, 200, 20]
+}
+
+test "saved bytes that are cut short are refused" {
+  runs.keeping(() => {
+    var desk = Desk.new(0s)
+    desk.uphold("1")
+    saved = desk.save()
+    for size in 0..saved.size {
+      expect Desk.resume(saved[..size], 0s, check_images) fails Unreadable {}
+    }
+  })
+}
+
+fn paid_case(id: AppealId, segment_id: SegmentId, cents: Cents, trip_charge: Cents = 500) -> Case {
+  refund = Refund { appeal: id, trip: "trip", segments: Set.of([segment_id]), cents }
+  filed = car_appeal(id, [segment(segment_id, 100)], trip_charge: trip_charge)
+  Case { appeal: filed, review_ends: Moment.epoch(), status: :paid(refund) }
+}
+
+fn resumes(take cases: List<Case>) -> Bool {
+  saved = bytes.encode(Saved { cases })
+  runs.keeping(() => {
+    _ = Desk.resume(saved, 0s, check_images) catch Unreadable(_) { return false }
+    true
+  })
+}
+
+test "saved cases that break a rule are refused" {
+  first = paid_case("1", "a", 300)
+  expect resumes([first, paid_case("2", "b", 200)])
+  expect not resumes([first, paid_case("2", "b", 201)])
+  expect not resumes([first, paid_case("2", "a", 200)])
+  expect not resumes([first, paid_case("1", "b", 200)])
+  expect not resumes([Case { ..first, appeal: car_appeal("1", []) }])
+  expect not resumes([Case { ..first, appeal: car_appeal("2", [segment("a", 100)]) }])
+}
+
+test "refunds that were granted out of the order of filing can be resumed" {
+  expect resumes([paid_case("1", "a", 600, trip_charge: 1000), paid_case("2", "b", 400)])
+}

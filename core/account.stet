@@ -6,7 +6,7 @@ pub data Refund { appeal: AppealId, trip: TripId, segments: Set<SegmentId>, cent
 
 pub type Account {
   pub readonly refunds: List<Refund> = [],
-  pub readonly charge: Cents = 0,  // According to the last appeal that was refunded.
+  pub readonly charge: Cents = 0,  // According to one of the appeals that were refunded.
   total: Cents = 0,
 }
   claim @total == @refunds.sum(refund => refund.cents) and @total <= @charge
@@ -66,4 +66,22 @@ pub fn Account.grant(edit self, appeal: Appeal) -> Refund? {
   @total += cents
   @refunds.push(refund)
   refund
+}
+
+// Puts back a refund that was saved, or returns false if it would break a rule. The refunds may
+// come in any order, so their total is held to the highest charge that their appeals have named.
+pub fn Account.restore(edit self, take refund: Refund, trip_charge: Cents) -> Bool {
+  claim if result {
+    identical(@refunds, old @refunds + [refund])
+  } else {
+    identical(self, old self)
+  }
+
+  charge = max(@charge, trip_charge)
+  if refund.cents > charge - @total or refund.segments.any(id => @has_refunded(id)) { return false }
+
+  @charge = charge
+  @total += refund.cents
+  @refunds.push(refund)
+  true
 }

@@ -112,6 +112,27 @@ pub fn Book.mark_paid(edit self, id: AppealId) {
   case.status = :paid(refund)
 }
 
+// Puts back a case that was saved, or returns false if it would break a rule.
+pub fn Book.restore(edit self, take case: Case) -> Bool {
+  claim identical(@cases.values(), (old @cases).values() + if result { [case] } else { [] })
+  claim if result {
+    not (old @cases).has(case.appeal.id) and identical(@cases.get(case.appeal.id), case)
+  }
+
+  claim @differs_only_at(old self, case.appeal.id)
+
+  if @cases.has(case.appeal.id) or case.appeal.refusal() is not none { return false }
+  if case.status.refund() is some(refund) {
+    if refund.appeal != case.appeal.id or refund.trip != case.appeal.trip { return false }
+
+    edit account = @accounts.get_or_insert(refund.trip, Account.new())
+    if not account.restore(refund, case.appeal.trip_charge) { return false }
+  }
+
+  @cases[case.appeal.id] = case
+  true
+}
+
 // The harm itself: two appeals for one trip never both hold a refund for the same segment.
 pub proof fn no_segment_is_refunded_twice(book: Book, a: AppealId, b: AppealId, id: SegmentId) {
   require a != b
