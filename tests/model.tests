@@ -1,0 +1,150 @@
+// Runs generated steps on a Desk and on a plain list that is written from the spec alone.
+
+import appeals {
+  Appeal, AppealId, Class, Desk, Kilometres, Payments, Rate, Segment, SegmentId, TripId, Verdict,
+}
+import runs
+import tasks
+
+// There are few of each, so that appeals often overlap. On `ferry`, a car costs more than a truck.
+table Road | metres: Int | truck: Int | van: Int | car: Int {
+  bridge   | 2_500       | 41         | 20       | 12
+  plain    | 30_250      | 30         | 28       | 10
+  ferry    | 1_500       | 5          | 5        | 60
+}
+
+table Trip   | charge: Int {
+  full       | 1_018
+  discounted | 620
+}
+
+data Filing { trip: Trip, roads: Set<Road>, is_van: Bool, verdict: Verdict }
+type Step = file(Filing) | wait_an_hour | decide | post(is_up: Bool) | restart
+
+data Entry {
+  filing: Filing,
+  filed_at_hour: Int,
+  is_decided: Bool = false,
+  refunded: List<Road> = [],
+  cents: Int = 0,
+  is_paid: Bool = false,
+}
+
+fn uphold(edit entries: List<Entry>, at: Int) {
+  filing = entries[at].filing
+  same_trip = entries.filter(entry => entry.filing.trip == filing.trip)
+  roads = filing.roads.keys().filter(road => not same_trip.any(entry => entry.refunded.has(road)))
+
+  var sum = 0
+  for road in roads {
+    difference = road.truck - if filing.is_van { road.van } else { road.car }
+    exact = F64(difference * road.metres) / 1000.0
+    sum += (exact + 0.5).floor().to_int() else panic("these are small")
+  }
+
+  cents = min(sum, filing.trip.charge - same_trip.sum(entry => entry.cents))
+  if cents > 0 {
+    entries[at].cents = cents
+    entries[at].refunded = roads
+  }
+}
+
+fn appeal_for(at: Int, filing: Filing) -> Appeal {
+  segments = filing.roads.map(road => Segment {
+    id: SegmentId(road.name),
+    distance: Kilometres.units(road.metres),
+    charged_as: "truck",
+    rates: Map.of_pairs([
+      (Class("truck"), Rate(road.truck)),
+      (Class("van"), Rate(road.van)),
+      (Class("car"), Rate(road.car)),
+    ]),
+  })
+
+  claimed: Class = if filing.is_van { "van" } else { "car" }
+  Appeal {
+    id: id_at(at),
+    trip: TripId(filing.trip.name),
+    trip_charge: filing.trip.charge,
+    segments,
+    claimed,
+  }
+}
+
+fn id_at(at: Int) -> AppealId { AppealId("{at}") }
+
+port Images {
+  keep(id: AppealId, verdict: Verdict)
+  check(id: AppealId) -> Verdict
+}
+
+shared type FakeImages { unchecked: Map<AppealId, Verdict> = Map() }
+
+FakeImages is Images {
+  fn keep(edit self, id: AppealId, verdict: Verdict) { @unchecked[id] = verdict }
+
+  fn check(edit self, id: AppealId) -> Verdict {
+    @unchecked.swap_remove(id) else panic("a decision ran twice")
+  }
+}
+
+fn check_images(appeal: Appeal) -> Verdict { Images.check(appeal.id) }
+
+fn compare(steps: [Step]) {
+  var desk = Desk.new(2h), entries = List<Entry>(), hour = 0, posted = 0
+  for step in steps {
+    match step {
+      :file(filing) if filing.roads.is_empty() => {
+        expect desk.file(appeal_for(entries.size, filing), check_images) fails :no_segments
+      }
+      :file(filing) => {
+        Images.keep(id_at(entries.size), filing.verdict)
+        _ = desk.file(appeal_for(entries.size, filing), check_images)
+        entries.push(Entry { filing, filed_at_hour: hour })
+      }
+      :wait_an_hour => {
+        _ = tasks.sleep(1h)
+        hour += 1
+      }
+      :decide => {
+        due = entries.find_where(entry => not entry.is_decided and hour >= entry.filed_at_hour + 2)
+        expect desk.decide_next() == due.map(id_at)
+        if due is some(at) {
+          entries[at].is_decided = true
+          if entries[at].filing.verdict == :upheld { uphold(edit entries, at) }
+        }
+      }
+      :post(is_up) => {
+        still_owed = desk.post_refunds(refund => {
+          if not is_up { return :failed }
+          posted += refund.cents
+          :posted
+        })
+
+        if is_up {
+          for edit entry in entries { entry.is_paid = entry.cents > 0 }
+        }
+
+        expect still_owed == entries.count(entry => entry.cents > 0 and not entry.is_paid)
+      }
+      :restart => desk = Desk.resume(desk.save(), 2h, check_images)
+    }
+
+    expect posted == entries.filter(entry => entry.is_paid).sum(entry => entry.cents)
+    for at, entry in entries {
+      status = desk.status(id_at(at)) else panic("an appeal was lost")
+      expect (status is :waiting) == not entry.is_decided
+      expect (status is :paid(_)) == entry.is_paid
+      expect (status.refund()?.cents else 0) == entry.cents
+    }
+  }
+}
+
+// Few random lists would reach a second refund for one trip, so each starts with some due appeals.
+test "a desk agrees with a plain list" (due: List<Filing>, steps: List<Step>)
+    with Images = FakeImages {} {
+  filed = due.map(filing => Step.file(filing)) + [Step.wait_an_hour, :wait_an_hour]
+  runs.keeping(
+    () => compare(filed + steps + due.map(_ => Step.decide) + [Step.restart, :post(true)])
+  )
+}
