@@ -1,0 +1,46 @@
+// Takes a large backlog, and one very long trip, from filing through a restart to payment.
+
+import appeals { Appeal, AppealId, Class, Desk, Rate, Segment, SegmentId, TripId }
+import runs
+
+// Each segment is worth 200 cents.
+fn appeal(id: Str, trip: Str, segment_count: Size) -> Appeal {
+  rates = Map.of_pairs([(Class("truck"), Rate(30)), (Class("car"), Rate(10))])
+  segments = List.filled_by(segment_count, at => {
+    Segment { id: SegmentId("{at}"), distance: 10, charged_as: "truck", rates }
+  })
+
+  trip_charge = 300 * segment_count
+  Appeal { id: AppealId(id), trip: TripId(trip), trip_charge, segments, claimed: "car" }
+}
+
+fn refund_backlog(trip_count: Size, long_trip_segments: Size) -> Int {
+  // Every trip is appealed twice.
+  var desk = Desk.new(0s)
+  for round in 0..2 {
+    _ = desk.file(appeal("long/{round}", "long", long_trip_segments), _ => :upheld)
+    for trip in 0..trip_count {
+      _ = desk.file(appeal("{trip}/{round}", "{trip}", 3), _ => :upheld)
+    }
+  }
+
+  for _ in 0..trip_count { _ = desk.decide_next() }
+  desk = Desk.resume(desk.save(), 0s, _ => :upheld)
+
+  var paid = 0
+  while desk.wait_until_due() {
+    _ = desk.decide_next()
+    _ = desk.post_refunds(refund => {
+      paid += refund.cents
+      :posted
+    })
+  }
+
+  paid
+}
+
+fn main() -> u8 {
+  paid = runs.keeping(() => refund_backlog(trip_count: 100_000, long_trip_segments: 100_000))
+  Console.print("paid {paid} cents")
+  if paid == 200 * (3 * 100_000 + 100_000) { 0 } else { 1 }
+}
