@@ -17,7 +17,11 @@ pub type Account {
     }
   }
 
-pub fn Account.new() -> Account { Account {} }
+pub fn Account.new() -> Account {
+  claim result.refunds.is_empty()
+
+  Account {}
+}
 
 pub fn Account.has_refunded(self, id: SegmentId) -> Bool {
   claim result == any refund in @refunds { refund.segments.has(id) }
@@ -33,6 +37,13 @@ pub spec fn Account.due_for(self, appeal: Appeal) -> Int {
   max(0, min(open.sum(segment => segment.worth(appeal.claimed)), left))
 }
 
+// Whether these are exactly the appeal's segments that haven't been refunded.
+pub spec fn Account.are_open_segments(self, ids: Set<SegmentId>, appeal: Appeal) -> Bool {
+  every id: SegmentId {
+    ids.has(id) == (appeal.segments.any(segment => segment.id == id) and not @has_refunded(id))
+  }
+}
+
 // Records the refund for an upheld appeal. If that comes to nothing, no segment is used up.
 pub fn Account.grant(edit self, appeal: Appeal) -> Refund? {
   proved require appeal.is_well_formed()
@@ -40,18 +51,11 @@ pub fn Account.grant(edit self, appeal: Appeal) -> Refund? {
   claim if result is none { identical(self, old self) }
   claim if result is some(refund) {
     refund.cents == (old self).due_for(appeal)
+      and (old self).are_open_segments(refund.segments, appeal)
       and refund.appeal == appeal.id
       and refund.trip == appeal.trip
       and identical(@refunds, old @refunds + [refund])
       and @charge == appeal.trip_charge
-  }
-
-  // The refund names just the segments that it was worked out from.
-  claim if result is some(refund) {
-    every id: SegmentId {
-      refund.segments.has(id)
-        == (appeal.segments.any(segment => segment.id == id) and not (old self).has_refunded(id))
-    }
   }
 
   if @total >= appeal.trip_charge { return none }
@@ -71,6 +75,9 @@ pub fn Account.grant(edit self, appeal: Appeal) -> Refund? {
 // Puts back a refund that was saved, or returns false if it would break a rule. The refunds may
 // come in any order, so their total is held to the highest charge that their appeals have named.
 pub fn Account.restore(edit self, take refund: Refund, trip_charge: Cents) -> Bool {
+  claim result
+    == (old @total + refund.cents <= max(old @charge, trip_charge)
+      and every id in refund.segments { not (old self).has_refunded(id) })
   claim if result {
     identical(@refunds, old @refunds + [refund])
   } else {

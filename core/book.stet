@@ -10,6 +10,10 @@ pub type ReasonClosed = rejected | inconclusive | nothing_to_refund
 pub type Status = waiting | closed(ReasonClosed) | owed(Refund) | paid(Refund)
 
 pub fn Status.refund(self) -> Refund? {
+  claim every refund: Refund {
+    (result == refund) == (self == :owed(refund) or self == :paid(refund))
+  }
+
   match self {
     :waiting | :closed(_) => none
     :owed(refund) | :paid(refund) => refund
@@ -30,6 +34,14 @@ pub type Book {
         and refund.trip == case.appeal.trip
         and @accounts.get(refund.trip) is some(account)
         and account.refunds.has(refund)
+    }
+  }
+  // An account holds nothing else, so only a real refund can lower a later one.
+  claim every trip, account in @accounts {
+    every refund in account.refunds {
+      refund.trip == trip
+        and @cases.get(refund.appeal) is some(case)
+        and case.status.refund() == refund
     }
   }
   claim every method { @continues(old self) }
@@ -77,12 +89,15 @@ pub fn Book.file(edit self, take appeal: Appeal, review_ends: Moment) fails Refu
 
 // Whether `status` is what the verdict should make of the appeal, given the refunds so far.
 pub spec fn Book.is_outcome(self, appeal: Appeal, verdict: Verdict, status: Status) -> Bool {
-  due = (@accounts.get(appeal.trip) else Account.new()).due_for(appeal)
+  account = @accounts.get(appeal.trip) else Account.new()
+  due = account.due_for(appeal)
   match verdict {
     :rejected => status is :closed(:rejected)
     :inconclusive => status is :closed(:inconclusive)
     :upheld if due == 0 => status is :closed(:nothing_to_refund)
-    :upheld => status is :owed(refund) and refund.cents == due
+    :upheld => status is :owed(refund)
+      and refund.cents == due
+      and account.are_open_segments(refund.segments, appeal)
   }
 }
 
@@ -120,6 +135,9 @@ pub fn Book.restore(edit self, take case: Case) -> Bool {
   }
 
   claim @differs_only_at(old self, case.appeal.id)
+  claim if case.status.refund() is none {
+    result == (case.appeal.is_well_formed() and not (old @cases).has(case.appeal.id))
+  }
 
   if @cases.has(case.appeal.id) or case.appeal.refusal() is not none { return false }
   if case.status.refund() is some(refund) {
