@@ -9,6 +9,9 @@
   becomes -2.
 - **Is the trip's charge a limit on each refund, or on all of them together?** On all together, so
   that several appeals can't get back more than was paid.
+- **Does "at most once" have to hold through a crash?** The spec doesn't mention restarts. A decision
+  that ran but wasn't saved runs again after one. No money has moved for it, as long as the back
+  office saves before it posts.
 
 ## Rules that must always hold
 1. I get back the class rate difference times the distance, with each segment rounded to the cent
@@ -19,3 +22,17 @@
 5. My appeal is decided at most once, and its outcome never changes.
 6. No segment of a trip is refunded by two appeals.
 7. A refund that I'm owed is neither forgotten nor paid twice.
+
+## Other rules
+- Appeals may overlap. The first to be refunded takes the shared segments, and a later one gets only
+  the rest. A refund that was cut by the trip's charge still uses up all of its segments.
+- An appeal that is rejected, is inconclusive or comes to nothing is closed, and uses up no segment.
+  The driver can appeal again, under a new id.
+- Each appeal is judged by the rates and the trip charge that were filed with it, even if an earlier
+  appeal for that trip named others.
+- A window has ended at its last instant, so an appeal with a window of zero is due at once.
+- Appeals are decided in the order that their windows end, and then in the order of filing.
+- An appeal is refused if its id has been used, if it has no segments or repeats one, if a segment
+  lacks the rate for either class, or if a segment's difference doesn't fit in 64 bits of cents.
+- A refund that can't be posted stays owed for as long as that lasts, and holds up no other.
+- A desk never forgets an appeal, since its refund has to keep later ones from repeating it.

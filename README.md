@@ -1,3 +1,102 @@
 # appeals
 
-A Stet package that handles drivers' appeals against the class that a toll gantry gave their vehicle.
+A Stet package for a toll operator's back office. A driver who was charged as the wrong vehicle
+class appeals. The package holds the appeal for a review window, runs your decision once, and posts
+a refund of the class difference if the appeal is upheld.
+
+## Using it
+
+Add it with `stet add PATH tolls/appeals`, and put this line under its entry in your package.stet:
+
+      may use Clock, Timer, tasks, clock.sleep_until
+
+This program refunds 2.5 km at 150 - 49 cents, which is 252.5 and rounds to 253. It saves the desk
+in a file, so its limits need `may edit desk.bytes`.
+
+```stet
+import io
+import net
+import runs
+import tolls/appeals { Appeal, Class, Desk, Payments, Rate, Refund, Segment, Verdict }
+
+type Bank {}
+
+Bank is Payments {
+  // A refund is sent until you answer :posted, so use refund.appeal as an idempotency key.
+  fn post(self, host: net.Host, refund: Refund) -> Payments.post {
+    Console.print("{host}: pay {refund.cents} cents for appeal {refund.appeal}")
+    :posted
+  }
+}
+
+// Look at the roadside images here. This may use your ports, and may wait.
+fn check_images(_appeal: Appeal) -> Verdict { :upheld }
+
+fn open_desk(window: appeals.Window) -> Desk {
+  saved = io.read("desk.bytes") catch io.Error { reason: :missing, .. } { return Desk.new(window) }
+  Desk.resume(saved, window, check_images)
+}
+
+fn handle_appeals() {
+  rates = Map.of_pairs([(Class("truck"), Rate(150)), (Class("car"), Rate(49))])
+  bridge = Segment { id: "bridge", distance: 2.5, charged_as: "truck", rates }
+  appeal = Appeal { id: "A-1", trip: "T-17", trip_charge: 375, segments: [bridge], claimed: "car" }
+
+  var desk = open_desk(window: 1s)
+  _ = desk.file(appeal, check_images) catch refusal { Console.print("refused: {refusal}") }
+
+  loop {
+    io.save("desk.bytes", desk.save())  // Save each decision before its money moves.
+    _ = desk.post_refunds(refund => Payments.post("pay.example", refund))
+    if not desk.wait_until_due() { break }
+    while desk.decide_next() is not none {}
+  }
+
+  io.save("desk.bytes", desk.save())
+}
+
+fn main() {
+  // A desk stores functions, so it lives inside this scope. Their providers go outside it.
+  with Payments = Bank {} { runs.keeping(() => handle_appeals()) }
+}
+```
+
+| Call | What it does |
+|-|-|
+| `Desk.new(window)` | Makes an empty desk. One task owns it, so other tasks pass their appeals to that one. |
+| `file(appeal, decision)` | Queues an appeal and returns when its window ends, or fails with a `Refusal`. |
+| `next_due()`, `wait_until_due()` | Say when the next window ends, or sleep until then. |
+| `decide_next()` | Runs one decision that is due. The appeal is then closed, or its refund is owed. |
+| `post_refunds(send)` | Sends what's owed, and returns how many weren't confirmed. Call it again for those. |
+| `status(id)`, `case(id)` | Say what has come of an appeal. |
+| `save()`, `Desk.resume(…)` | Carry the appeals and their refunds over a restart. |
+
+Rates are cents per kilometre, to two places, and distances are kilometres, to three. demo/main.stet
+handles three overlapping appeals for one trip. NOTES.md has the rules, and the open questions.
+
+## What's proved
+
+- An upheld appeal's refund is the sum of rate difference times distance over its segments that
+  haven't been refunded, each rounded separately with halves going up. It's never negative, and it's
+  cut so that the trip's refunds together don't exceed the charge that the appeal names.
+- An appeal is accepted exactly when its id is new and it has segments, all different, that can be
+  priced. It's then never lost or altered.
+- A decision runs only for a waiting appeal whose window has ended, by the wall clock. That appeal
+  never waits again, and its outcome never changes, except that an owed refund becomes paid.
+- `decide_next` decides an appeal whenever one is due, unless its task is canceled.
+- No two appeals for a trip hold refunds for the same segment, even after `resume`.
+- Only an owed refund is sent, and it counts as paid exactly when the answer is `:posted`.
+  `post_refunds` sends each owed refund once, unless it's canceled.
+
+## What's only tested
+
+That each appeal gets the decision that was stored with it, that ties go in the order of filing,
+`wait_until_due`, that `resume` accepts whatever `save` wrote, and that it refuses refunds that add
+up to more than their trip's charge. The tests also compare a desk with a plain model, simulate lost
+payments, and run 200,000 appeals.
+
+## What's up to you
+
+- **Pay once for each `refund.appeal`.** If an answer is lost, the same refund is sent again.
+- **Save before you post, and resume only the latest save, in one desk.** A desk knows only what was
+  saved, so a decision that a crash kept from being saved runs again after the restart.
