@@ -90,10 +90,12 @@ handles three overlapping appeals for one trip. NOTES.md has the rules, and the 
 
 ## What's only tested
 
-That each appeal gets the decision that was stored with it, that ties go in the order of filing,
-`wait_until_due`, that `resume` accepts whatever `save` wrote, and that it refuses refunds that add
-up to more than their trip's charge. The tests also compare a desk with a plain model, simulate lost
-payments, and run 200,000 appeals.
+- That an appeal gets the decision that was stored with it, and that ties go in the order of filing.
+- The two one-line helpers that call your decision and your `send`. The proofs count their calls.
+- `wait_until_due`.
+- That `resume` accepts whatever `save` wrote, and refuses refunds that exceed their trip's charge.
+
+The tests also compare a desk with a plain model, simulate lost payments, and run 200,000 appeals.
 
 ## What's up to you
 

@@ -69,9 +69,11 @@ pub unique type Desk {
     @queue.items().count(pending => pending.id == id) == if case.status is :waiting { 1 } else { 0 }
   }
   claim every id: AppealId { @unposted.has(id) == (@book.status(id) is some(:owed(_))) }
-  claim every method { @book.continues(old @book) }
+  claim every method { @book.continues(old @book) and @window == old @window }
 
 pub fn Desk.new(window: Window) -> Desk uses nothing {
+  claim result.window == window and result.book.cases.is_empty()
+
   Desk { window, book: book.Book.new(), queue: Heap(), unposted: Set() }
 }
 
@@ -92,6 +94,7 @@ pub data Unreadable {}
 // and gets `decision`. `window` is for the appeals that are filed from now on.
 pub fn Desk.resume(saved: [u8], window: Window, decision: Decision) -> Desk fails Unreadable
     uses nothing {
+  claim if succeeds { result.window == window }
   claim if succeeds {
     bytes.try_decode<Saved>(saved) is some(was) and identical(result.book.cases.values(), was.cases)
   }
