@@ -69,6 +69,7 @@ pub unique type Desk {
     @queue.items().count(pending => pending.id == id) == if case.status is :waiting { 1 } else { 0 }
   }
   claim every id: AppealId { @unposted.has(id) == (@book.status(id) is some(:owed(_))) }
+  claim @unposted.size == @book.cases.values().count(case => case.status is :owed(_))
   claim every method { @book.continues(old @book) and @window == old @window }
 
 pub fn Desk.new(window: Window) -> Desk uses nothing {
@@ -155,14 +156,27 @@ pub fn Desk.next_due(self) -> Moment? uses nothing {
     if case.status is :waiting { result is some(due) and due <= case.review_ends }
   }
 
+  claim if result is some(due) {
+    any _, case in @book.cases { case.status is :waiting and case.review_ends == due }
+  }
+
   @queue.peek()?.due
 }
 
 // Sleeps until the next review window has ended. Returns false if no appeal is waiting, or if the
-// task is canceled first.
+// task is canceled or runs out of time first.
 pub fn Desk.wait_until_due(self) -> Bool uses Clock.now, tasks, Timer {
+  claim if result {
+    @next_due() is some(due) and last Clock.now returned now and now >= due
+  }
+
+  claim if not result and @next_due() is some(due) {
+    is_canceled returned true
+      or any clock.sleep_until(until, _) returned woken { until == due and woken is not :woke }
+  }
+
   due = @next_due() else return false
-  clock.sleep_until(due) is :woke and not tasks.is_canceled()
+  clock.sleep_until(due) is :woke and not is_canceled()
 }
 
 // Runs the decision of the appeal whose window ended first, and returns its id. An upheld appeal's
@@ -229,6 +243,9 @@ pub fn Desk.post_refunds(edit self, send: fn(Refund) -> Payments.post) -> Size {
   claim send_refund returned :canceled or every id in old @unposted {
     any send_refund(refund, _) returned _ { refund.appeal == id }
   }
+
+  // So a result of 0 means that no driver is still owed anything.
+  claim result == @book.cases.values().count(case => case.status is :owed(_))
 
   ids = @unposted.keys()
   for at, id in ids {

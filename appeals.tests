@@ -97,6 +97,15 @@ test "a canceled task leaves the appeals waiting" {
   })
 }
 
+test "a wait that runs out of time doesn't say that a window has ended" {
+  runs.keeping(() => {
+    var desk = Desk.new(1h)
+    due = desk.file_trip("1")
+    _ = tasks.limit_waits(1s, () => { expect not desk.wait_until_due() })
+    expect desk.next_due() == due and desk.decide_next() is none
+  })
+}
+
 // Pays once for each appeal, as the port asks of its provider.
 shared type FakeBank { paid: Map<AppealId, Cents> = Map() }
 

@@ -92,6 +92,7 @@ fn check_images(appeal: Appeal) -> Verdict { Images.check(appeal.id) }
 
 fn compare(steps: [Step]) {
   var desk = Desk.new(2h), entries = List<Entry>(), hour = 0, posted = 0
+  start = Clock.now()
   for step in steps {
     match step {
       :file(filing) if filing.roads.is_empty() => {
@@ -130,6 +131,8 @@ fn compare(steps: [Step]) {
       :restart => desk = Desk.resume(desk.save(), 2h, check_images)
     }
 
+    next = entries.first_where(entry => not entry.is_decided)
+    expect desk.next_due() == next.map(entry => start + 1h * (entry.filed_at_hour + 2))
     expect posted == entries.filter(entry => entry.is_paid).sum(entry => entry.cents)
     for at, entry in entries {
       status = desk.status(id_at(at)) else panic("an appeal was lost")
