@@ -63,13 +63,15 @@ pub unique type Desk {
   claim is_heap(@queue.items(), goes_first)
   // The queue holds each waiting appeal once, and nothing else.
   claim every pending in @queue.items() {
-    @book.cases.get(pending.id) is some(case) and case.review_ends == pending.due
+    @book.cases.get(pending.id) is some(case)
+      and case.review_ends == pending.due
+      and @book.cases.keys().get(pending.place) == pending.id
   }
   claim every id, case in @book.cases {
     @queue.items().count(pending => pending.id == id) == if case.status is :waiting { 1 } else { 0 }
   }
   claim every id: AppealId { @unposted.has(id) == (@book.status(id) is some(:owed(_))) }
-  claim @unposted.size == @book.cases.values().count(case => case.status is :owed(_))
+  claim @unposted.size == @book.owed_count()
   claim every method { @book.continues(old @book) and @window == old @window }
 
 pub fn Desk.new(window: Window) -> Desk uses nothing {
@@ -142,6 +144,7 @@ pub fn Desk.file(edit self, take appeal: Appeal, take decision: Decision) -> Mom
   }
 
   claim @book.differs_only_at(old @book, appeal.id)
+  claim if succeeds { @book.cases.keys() == (old @book).cases.keys() + [appeal.id] }
 
   pending = Pending { id: appeal.id, due: Clock.now() + @window, place: @book.cases.size, decision }
   due = pending.due
@@ -188,6 +191,9 @@ pub fn Desk.decide_next(edit self) -> AppealId? uses Clock.now, tasks {
     last Clock.now returned now and (old @book).is_due(appeal.id, now)
   }
 
+  // No appeal is passed over, so a shared segment goes to the one whose window ended first.
+  claim if result is some(id) { (old @book).is_next(id) }
+
   // That appeal gets the verdict's outcome, so it's never waiting again.
   claim every run_decision(appeal, _) returned verdict {
     result == appeal.id
@@ -213,12 +219,34 @@ pub fn Desk.decide_next(edit self) -> AppealId? uses Clock.now, tasks {
   now = Clock.now()
   if now < try @next_due() { return none }
 
+  proof front_of_queue_is_next(self)
   pending = @queue.pop(goes_first) else panic("the queue has an appeal that is due")
   case = @book.cases.get(pending.id) else panic("each appeal in the queue is in the book")
   verdict = run_decision(case.appeal, pending.decision)
   @book.decide(pending.id, verdict)
   if @book.status(pending.id) is some(:owed(_)) { @unposted.add(pending.id) }
   pending.id
+}
+
+proof fn front_of_queue_is_next(desk: Desk) {
+  claim if desk.queue.peek() is some(front) { desk.book.is_next(front.id) }
+
+  if desk.queue.peek() is some(front) {
+    heap_root_is_minimum(desk.queue.items(), goes_first)
+    cases = desk.book.cases.values()
+    prove cases[front.place].appeal.id == front.id
+    prove cases[front.place].status is :waiting
+    prove every at, other in cases {
+      if other.status is :waiting {
+        front.due < other.review_ends or (front.due == other.review_ends and front.place <= at)
+      }
+    } by {
+      prove desk.queue.items().count(pending => pending.id == other.appeal.id) == 1
+      if desk.queue.items().first_where(pending => pending.id == other.appeal.id) is some(queued) {
+        prove queued.place == at
+      }
+    }
+  }
 }
 
 // Sends each refund that is owed, and returns how many are still owed afterward. Those are sent
@@ -245,7 +273,7 @@ pub fn Desk.post_refunds(edit self, send: fn(Refund) -> Payments.post) -> Size {
   }
 
   // So a result of 0 means that no driver is still owed anything.
-  claim result == @book.cases.values().count(case => case.status is :owed(_))
+  claim result == @book.owed_count()
 
   ids = @unposted.keys()
   for at, id in ids {

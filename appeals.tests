@@ -84,6 +84,20 @@ test "an appeal filed while the clock was far ahead holds up no other"
   })
 }
 
+test "a shared segment goes to the appeal whose window ended first" {
+  runs.keeping(() => {
+    var desk = Desk.new(2h)
+    _ = desk.file(car_appeal("slow", [segment("a", 10)]), _ => :upheld)
+    desk = Desk.resume(desk.save(), 1h, _ => :upheld)
+    _ = desk.file(car_appeal("quick", [segment("a", 10)]), _ => :upheld)
+
+    _ = tasks.sleep(2h)
+    expect desk.decide_next() == "quick" and desk.decide_next() == "slow"
+    expect desk.status("quick") is some(:owed(_))
+    expect desk.status("slow") == :closed(:nothing_to_refund)
+  })
+}
+
 test "a canceled task leaves the appeals waiting" {
   runs.keeping(() => {
     var desk = Desk.new(0s)

@@ -23,7 +23,7 @@ pub fn Status.refund(self) -> Refund? {
 pub data Case { appeal: Appeal, review_ends: Moment, status: Status }
 
 pub type Book {
-  pub readonly cases: Map<AppealId, Case> = Map(),
+  pub readonly cases: Map<AppealId, Case> = Map(),  // In the order of filing.
   pub readonly accounts: Map<TripId, Account> = Map(),
 }
   claim every id, case in @cases { case.appeal.id == id and case.appeal.is_well_formed() }
@@ -48,9 +48,10 @@ pub type Book {
 
 pub fn Book.new() -> Book { Book {} }
 
-// No appeal has been lost or altered, and the only change to an outcome is that a refund is paid.
+// No appeal has been lost, moved or altered, and the only change to an outcome is that a refund is
+// paid.
 pub spec fn Book.continues(self, earlier: Book) -> Bool {
-  every id, was in earlier.cases {
+  earlier.cases.keys().is_prefix_of(@cases.keys()) and every id, was in earlier.cases {
     @cases.get(id) is some(case)
       and identical(case.appeal, was.appeal)
       and case.review_ends == was.review_ends
@@ -68,8 +69,25 @@ pub spec fn Book.differs_only_at(self, earlier: Book, id: AppealId) -> Bool {
 
 pub fn Book.status(self, id: AppealId) -> Status? { @cases.get(id)?.status }
 
+pub spec fn Book.owed_count(self) -> Int { @cases.values().count(case => case.status is :owed(_)) }
+
 pub fn Book.is_due(self, id: AppealId, now: Moment) -> Bool {
   @cases.get(id) is some(case) and case.status is :waiting and now >= case.review_ends
+}
+
+// Of the waiting appeals, this one's window ends first, and it was filed before any that tie with
+// it.
+pub spec fn Book.is_next(self, id: AppealId) -> Bool {
+  opaque
+  cases = @cases.values()
+  any place, next in cases {
+    next.appeal.id == id and next.status is :waiting and every at, other in cases {
+      if other.status is :waiting {
+        next.review_ends < other.review_ends
+          or (next.review_ends == other.review_ends and place <= at)
+      }
+    }
+  }
 }
 
 pub fn Book.file(edit self, take appeal: Appeal, review_ends: Moment) fails Refusal {
@@ -119,7 +137,7 @@ pub fn Book.decide(edit self, id: AppealId, verdict: Verdict) {
 
 pub fn Book.mark_paid(edit self, id: AppealId) {
   proved require @status(id) is some(:owed(_))
-  claim @status(id) is some(:paid(_))
+  claim @status(id) is some(:paid(_)) and @owed_count() == (old self).owed_count() - 1
   claim @differs_only_at(old self, id)
 
   edit case = @cases.get(id) else panic("only an appeal that was filed is paid")

@@ -3,6 +3,7 @@
 import appeals {
   Appeal, AppealId, Class, Desk, Kilometres, Payments, Rate, Segment, SegmentId, TripId, Verdict,
 }
+import clock
 import runs
 import tasks
 
@@ -19,15 +20,35 @@ table Trip   | charge: Int {
 }
 
 data Filing { trip: Trip, roads: Set<Road>, is_van: Bool, verdict: Verdict }
-type Step = file(Filing) | wait_an_hour | decide | post(is_up: Bool) | restart
+type WindowHours = Int where 0 <= it <= 3
+
+// A clock that is set back, or a shorter window, has appeals decided out of the order of filing.
+type Step =
+  | file(Filing)
+  | wait_an_hour
+  | set_clock_back
+  | decide
+  | post(is_up: Bool)
+  | restart(WindowHours)
 
 data Entry {
   filing: Filing,
-  filed_at_hour: Int,
+  due_at_hour: Int,
   is_decided: Bool = false,
   refunded: List<Road> = [],
   cents: Int = 0,
   is_paid: Bool = false,
+}
+
+fn next_in_line(entries: [Entry]) -> Int? {
+  var next: Int? = none
+  for at, entry in entries {
+    if entry.is_decided { continue }
+    if next is some(best) and entries[best].due_at_hour <= entry.due_at_hour { continue }
+    next = at
+  }
+
+  next
 }
 
 fn uphold(edit entries: List<Entry>, at: Int) {
@@ -90,8 +111,10 @@ FakeImages is Images {
 
 fn check_images(appeal: Appeal) -> Verdict { Images.check(appeal.id) }
 
+with Clock = clock.FakeClock.new()
+
 fn compare(steps: [Step]) {
-  var desk = Desk.new(2h), entries = List<Entry>(), hour = 0, posted = 0
+  var desk = Desk.new(2h), entries = List<Entry>(), hour = 0, window = 2, posted = 0
   start = Clock.now()
   for step in steps {
     match step {
@@ -101,14 +124,23 @@ fn compare(steps: [Step]) {
       :file(filing) => {
         Images.keep(id_at(entries.size), filing.verdict)
         _ = desk.file(appeal_for(entries.size, filing), check_images)
-        entries.push(Entry { filing, filed_at_hour: hour })
+        entries.push(Entry { filing, due_at_hour: hour + window })
       }
       :wait_an_hour => {
         _ = tasks.sleep(1h)
         hour += 1
       }
+      :set_clock_back => {
+        Clock.jump_after(0s, -3h)
+        hour -= 3
+      }
       :decide => {
-        due = entries.find_where(entry => not entry.is_decided and hour >= entry.filed_at_hour + 2)
+        due = if next_in_line(entries) is some(at) and hour >= entries[at].due_at_hour {
+          at
+        } else {
+          none
+        }
+
         expect desk.decide_next() == due.map(id_at)
         if due is some(at) {
           entries[at].is_decided = true
@@ -128,11 +160,13 @@ fn compare(steps: [Step]) {
 
         expect still_owed == entries.count(entry => entry.cents > 0 and not entry.is_paid)
       }
-      :restart => desk = Desk.resume(desk.save(), 2h, check_images)
+      :restart(hours) => {
+        desk = Desk.resume(desk.save(), 1h * hours, check_images)
+        window = hours
+      }
     }
 
-    next = entries.first_where(entry => not entry.is_decided)
-    expect desk.next_due() == next.map(entry => start + 1h * (entry.filed_at_hour + 2))
+    expect desk.next_due() == next_in_line(entries).map(at => start + 1h * entries[at].due_at_hour)
     expect posted == entries.filter(entry => entry.is_paid).sum(entry => entry.cents)
     for at, entry in entries {
       status = desk.status(id_at(at)) else panic("an appeal was lost")
@@ -147,7 +181,10 @@ fn compare(steps: [Step]) {
 test "a desk agrees with a plain list" (due: List<Filing>, steps: List<Step>)
     with Images = FakeImages {} {
   filed = due.map(filing => Step.file(filing)) + [Step.wait_an_hour, :wait_an_hour]
-  runs.keeping(
-    () => compare(filed + steps + due.map(_ => Step.decide) + [Step.restart, :post(true)])
-  )
+  caught_up = steps.flat_map(step => {
+    if step is :set_clock_back { List.filled(3, Step.wait_an_hour) } else { [] }
+  })
+
+  settled = due.map(_ => Step.decide) + [Step.restart(2), :post(true)]
+  runs.keeping(() => compare(filed + steps + caught_up + settled))
 }
