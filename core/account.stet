@@ -7,7 +7,7 @@ pub data Refund { appeal: AppealId, trip: TripId, segments: Set<SegmentId>, cent
 pub type Account {
   pub readonly refunds: List<Refund> = [],
   pub readonly charge: Cents = 0,  // According to one of the appeals that were refunded.
-  total: Cents = 0,
+  pub readonly total: Cents = 0,
 }
   claim @total == @refunds.sum(refund => refund.cents) and @total <= @charge
   // No two refunds share a segment.
@@ -79,7 +79,7 @@ pub fn Account.restore(edit self, take refund: Refund, trip_charge: Cents) -> Bo
     == (old @total + refund.cents <= max(old @charge, trip_charge)
       and every id in refund.segments { not (old self).has_refunded(id) })
   claim if result {
-    identical(@refunds, old @refunds + [refund])
+    identical(@refunds, old @refunds + [refund]) and @charge == max(old @charge, trip_charge)
   } else {
     identical(self, old self)
   }

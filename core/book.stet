@@ -1,7 +1,7 @@
 // Every appeal that has been filed, and what has come of it. It's plain data, and uses no ports.
 
 import ./account { Account, Refund }
-import ./appeal { Appeal, AppealId, Refusal, SegmentId, TripId }
+import ./appeal { Appeal, AppealId, Cents, Refusal, SegmentId, TripId }
 
 // What the roadside images showed. `inconclusive` is for when they couldn't be checked.
 pub type Verdict = upheld | rejected | inconclusive
@@ -21,6 +21,24 @@ pub fn Status.refund(self) -> Refund? {
 }
 
 pub data Case { appeal: Appeal, review_ends: Moment, status: Status }
+
+spec fn Case.cents_on(self, trip: TripId) -> Int {
+  if @appeal.trip == trip and @status.refund() is some(refund) { refund.cents } else { 0 }
+}
+
+// All that the trip's appeals are owed or have been paid.
+pub spec fn refunded_on(cases: Map<AppealId, Case>, trip: TripId) -> Int {
+  cases.values().sum(case => case.cents_on(trip))
+}
+
+// Whether one of the trip's refunded appeals named this as the trip's charge.
+spec fn names_charge(cases: Map<AppealId, Case>, trip: TripId, charge: Int) -> Bool {
+  any _, case in cases {
+    case.appeal.trip == trip
+      and case.status.refund() is not none
+      and case.appeal.trip_charge == charge
+  }
+}
 
 pub type Book {
   pub readonly cases: Map<AppealId, Case> = Map(),  // In the order of filing.
@@ -43,6 +61,13 @@ pub type Book {
         and @cases.get(refund.appeal) is some(case)
         and case.status.refund() == refund
     }
+  }
+  // An account's total is what its trip's appeals hold, and its charge is what one of them named.
+  claim every trip: TripId {
+    (@accounts.get(trip)?.total else 0) == refunded_on(@cases, trip)
+  }
+  claim every trip, account in @accounts {
+    account.charge == 0 or names_charge(@cases, trip, account.charge)
   }
   claim every method { @continues(old self) }
 
@@ -179,4 +204,14 @@ pub proof fn no_segment_is_refunded_twice(book: Book, a: AppealId, b: AppealId, 
       and one.appeal.trip == other.appeal.trip {
     not (first.segments.has(id) and second.segments.has(id))
   }
+}
+
+// The harm itself: if no appeal says that a trip was charged more than `charged`, then no more than
+// that is refunded for it.
+pub proof fn no_trip_gets_more_than_it_was_charged(book: Book, trip: TripId, charged: Cents) {
+  require every _, case in book.cases {
+    if case.appeal.trip == trip { case.appeal.trip_charge <= charged }
+  }
+
+  claim refunded_on(book.cases, trip) <= charged
 }

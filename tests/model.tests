@@ -19,7 +19,18 @@ table Trip   | charge: Int {
   discounted | 620
 }
 
-data Filing { trip: Trip, roads: Set<Road>, is_van: Bool, verdict: Verdict }
+data Filing {
+  trip: Trip,
+  is_charge_corrected: Bool,
+  roads: Set<Road>,
+  is_van: Bool,
+  verdict: Verdict,
+}
+
+fn Filing.charge(self) -> Int {
+  if @is_charge_corrected { @trip.charge / 4 } else { @trip.charge }
+}
+
 type WindowHours = Int where 0 <= it <= 3
 
 // A clock that is set back, or a shorter window, has appeals decided out of the order of filing.
@@ -63,7 +74,7 @@ fn uphold(edit entries: List<Entry>, at: Int) {
     sum += (exact + 0.5).floor().to_int() else panic("these are small")
   }
 
-  cents = min(sum, filing.trip.charge - same_trip.sum(entry => entry.cents))
+  cents = min(sum, filing.charge() - same_trip.sum(entry => entry.cents))
   if cents > 0 {
     entries[at].cents = cents
     entries[at].refunded = roads
@@ -86,7 +97,7 @@ fn appeal_for(at: Int, filing: Filing) -> Appeal {
   Appeal {
     id: id_at(at),
     trip: TripId(filing.trip.name),
-    trip_charge: filing.trip.charge,
+    trip_charge: filing.charge(),
     segments,
     claimed,
   }
