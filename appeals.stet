@@ -103,27 +103,44 @@ pub fn Desk.resume(saved: [u8], window: Window, decision: Decision) -> Desk fail
   }
 
   Saved { cases } = bytes.try_decode<Saved>(saved) else fail Unreadable {}
-  var desk = Desk.new(window)
-  for case in cases {
-    if not desk.restore(case, decision) { fail Unreadable {} }
-  }
-
-  desk
+  Desk.for_book(book.Book.of(cases) else fail Unreadable {}, window, decision)
 }
 
-fn Desk.restore(edit self, case: Case, decision: Decision) -> Bool {
-  id = case.appeal.id
-  place = @book.cases.size
-  if not @book.restore(case) { return false }
-  prove @queue.items().count(pending => pending.id == id) == 0
+fn Desk.for_book(take saved: book.Book, window: Window, decision: Decision) -> Desk {
+  claim identical(result.book, saved) and result.window == window
 
-  match case.status {
-    :waiting => @queue.push(Pending { id, due: case.review_ends, place, decision }, goes_first)
-    :owed(_) => @unposted.add(id)
-    :closed(_) | :paid(_) => {}
+  spec cases = saved.cases.values()
+  var queue = Heap<Pending>(), unposted = Set<AppealId>()
+  for place in 0..saved.cases.size {
+    invariant is_heap(queue.items(), goes_first)
+    invariant every pending in queue.items() {
+      pending.place < place
+        and cases[pending.place].appeal.id == pending.id
+        and cases[pending.place].review_ends == pending.due
+    }
+
+    invariant every at, case in cases {
+      queue.items().count(pending => pending.id == case.appeal.id)
+        == if at < place and case.status is :waiting { 1 } else { 0 }
+    }
+
+    invariant every id in unposted { saved.cases.has(id) }
+    invariant every at, case in cases {
+      unposted.has(case.appeal.id) == (at < place and case.status is :owed(_))
+    }
+
+    invariant unposted.size == cases[..place].count(case => case.status is :owed(_))
+
+    case = saved.cases.value_at(place)
+    id = case.appeal.id
+    match case.status {
+      :waiting => queue.push(Pending { id, due: case.review_ends, place, decision }, goes_first)
+      :owed(_) => unposted.add(id)
+      :closed(_) | :paid(_) => {}
+    }
   }
 
-  true
+  Desk { window, book: saved, queue, unposted }
 }
 
 // The appeal that was filed with this id, the end of its review window, and its status.

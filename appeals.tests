@@ -263,3 +263,76 @@ test "saved cases that break a rule are refused" {
 test "refunds that were granted out of the order of filing can be resumed" {
   expect resumes([paid_case("1", "a", 600, trip_charge: 1000), paid_case("2", "b", 400)])
 }
+
+// Its segment is worth 253 cents.
+fn bridge_appeal(id: AppealId) -> Appeal {
+  car_appeal(id, [segment("bridge", 2.5, truck: 150, car: 49)], trip_charge: 1_283)
+}
+
+fn with_bit_changed(saved: [u8], bit: Int) -> List<u8> {
+  var damaged = copy saved
+  damaged[bit / 8] ^= u8(1 << (bit % 8))
+  damaged
+}
+
+test "no changed bit gets a segment paid twice, or paid another amount" {
+  runs.keeping(() => {
+    var desk = Desk.new(0s)
+    _ = desk.file(bridge_appeal("1"), _ => :upheld)
+    expect desk.decide_next() == "1"
+
+    saved = bytes.encode(Saved { cases: desk.book.cases.values() })
+    for bit in 0..saved.size * 8 {
+      desk = Desk.resume(with_bit_changed(saved, bit), 0s, _ => :upheld) catch Unreadable(_) {
+        continue
+      }
+
+      _ = desk.file(bridge_appeal("again"), _ => :upheld)
+      while desk.decide_next() is not none {}
+
+      var paid = List<Int>()
+      _ = desk.post_refunds(refund => {
+        paid.push(refund.cents)
+        :posted
+      })
+
+      expect paid == [253]
+    }
+  })
+}
+
+// The bridge is worth 200 cents, and the plain 400.
+fn two_roads(
+  id: AppealId,
+  refunded: [SegmentId],
+  cents: Cents,
+  trip_charge: Cents = 1_000,
+) -> Case {
+  refund = Refund { appeal: id, trip: "trip", segments: Set.of(refunded), cents }
+  filed = car_appeal(id, [segment("bridge", 10), segment("plain", 20)], trip_charge: trip_charge)
+  Case { appeal: filed, review_ends: Moment.epoch(), status: :owed(refund) }
+}
+
+test "a saved refund has to be for its own appeal's segments" {
+  expect resumes([two_roads("1", ["bridge", "plain"], 600)])
+  expect not resumes([two_roads("1", ["bridge", "plain", "ferry"], 600)])
+  expect not resumes([two_roads("1", [], 0)])
+
+  // It may only leave out a segment that another refund has.
+  expect not resumes([two_roads("1", ["bridge"], 200)])
+  expect resumes([
+    two_roads("1", ["bridge"], 200),
+    paid_case("2", "plain", 2_000, trip_charge: 3_000),
+  ])
+}
+
+test "a saved refund has to be what its segments are worth, unless the trip's charge cut it" {
+  both = [SegmentId("bridge"), "plain"]
+  expect not resumes([two_roads("1", both, each(0, 599, 601, 1_000))])
+  expect resumes([two_roads("1", both, 500, trip_charge: 500)])
+  expect not resumes([two_roads("1", both, each(499, 501, 600), trip_charge: 500)])
+
+  // Another appeal's higher charge doesn't raise this one's limit.
+  higher = paid_case("2", "ferry", 2_000, trip_charge: 3_000)
+  expect not resumes([two_roads("1", both, 600, trip_charge: 500), higher])
+}

@@ -4,6 +4,21 @@ import ./appeal { Appeal, AppealId, Cents, Segment, SegmentId, TripId, refund_ce
 
 pub data Refund { appeal: AppealId, trip: TripId, segments: Set<SegmentId>, cents: Cents }
 
+// What the appeal's segments that this refund covers are worth.
+pub spec fn Refund.worth(self, appeal: Appeal) -> Int {
+  covered = appeal.segments.filter(segment => @segments.has(segment.id))
+  covered.sum(segment => segment.worth(appeal.claimed))
+}
+
+// The refund is this appeal's. It covers only segments that the appeal names, and it's no more than
+// they're worth, or than the appeal says that the trip was charged.
+pub spec fn Refund.fits(self, appeal: Appeal) -> Bool {
+  @appeal == appeal.id
+    and @trip == appeal.trip
+    and 0 < @cents <= min(@worth(appeal), appeal.trip_charge)
+    and every id in @segments { appeal.segments.any(segment => segment.id == id) }
+}
+
 pub type Account {
   pub readonly refunds: List<Refund> = [],
   pub readonly charge: Cents = 0,  // According to one of the appeals that were refunded.
@@ -44,6 +59,30 @@ pub spec fn Account.are_open_segments(self, ids: Set<SegmentId>, appeal: Appeal)
   }
 }
 
+// The driver wasn't short-changed. Each of the appeal's segments has been refunded, and its refund
+// is only less than it's worth if the trip's charge has been used up.
+pub spec fn Account.has_settled(self, appeal: Appeal, refund: Refund) -> Bool {
+  every segment in appeal.segments { @has_refunded(segment.id) }
+    and (refund.cents == refund.worth(appeal) or @total >= appeal.trip_charge)
+}
+
+// Checks a refund that was saved against its appeal, once all of the trip's have been put back.
+pub fn Account.bears_out(self, appeal: Appeal, refund: Refund) -> Bool {
+  proved require appeal.is_well_formed()
+  proved require refund.cents <= @total
+  claim result == (refund.fits(appeal) and @has_settled(appeal, refund))
+
+  named = Set.of(appeal.segments.map(segment => segment.id))
+  covered = appeal.segments.filter(segment => refund.segments.has(segment.id))
+  in_full = refund_cents(covered, appeal.claimed, limit: appeal.trip_charge)
+  refund.appeal == appeal.id
+    and refund.trip == appeal.trip
+    and named.has_all(refund.segments)
+    and appeal.segments.all(segment => @has_refunded(segment.id))
+    and 0 < refund.cents <= in_full
+    and (refund.cents == in_full or @total >= appeal.trip_charge)
+}
+
 // Records the refund for an upheld appeal. If that comes to nothing, no segment is used up.
 pub fn Account.grant(edit self, appeal: Appeal) -> Refund? {
   proved require appeal.is_well_formed()
@@ -57,6 +96,8 @@ pub fn Account.grant(edit self, appeal: Appeal) -> Refund? {
       and identical(@refunds, old @refunds + [refund])
       and @charge == appeal.trip_charge
   }
+
+  claim if result is some(refund) { refund.fits(appeal) and @has_settled(appeal, refund) }
 
   if @total >= appeal.trip_charge { return none }
 

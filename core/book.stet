@@ -1,5 +1,7 @@
 // Every appeal that has been filed, and what has come of it. It's plain data, and uses no ports.
 
+part rebuilding
+
 import ./account { Account, Refund }
 import ./appeal { Appeal, AppealId, Cents, Refusal, SegmentId, TripId }
 
@@ -27,13 +29,13 @@ spec fn Case.cents_on(self, trip: TripId) -> Int {
 }
 
 // All that the trip's appeals are owed or have been paid.
-pub spec fn refunded_on(cases: Map<AppealId, Case>, trip: TripId) -> Int {
-  cases.values().sum(case => case.cents_on(trip))
+pub spec fn refunded_on(cases: [Case], trip: TripId) -> Int {
+  cases.sum(case => case.cents_on(trip))
 }
 
 // Whether one of the trip's refunded appeals named this as the trip's charge.
-spec fn names_charge(cases: Map<AppealId, Case>, trip: TripId, charge: Int) -> Bool {
-  any _, case in cases {
+spec fn names_charge(cases: [Case], trip: TripId, charge: Int) -> Bool {
+  any case in cases {
     case.appeal.trip == trip
       and case.status.refund() is not none
       and case.appeal.trip_charge == charge
@@ -45,13 +47,14 @@ pub type Book {
   pub readonly accounts: Map<TripId, Account> = Map(),
 }
   claim every id, case in @cases { case.appeal.id == id and case.appeal.is_well_formed() }
-  // Each refund is in its trip's account, whose rules therefore cover it.
-  claim every id, case in @cases {
+  // Each refund is the right one for its appeal. It's in its trip's account, whose rules therefore
+  // cover it.
+  claim every _, case in @cases {
     if case.status.refund() is some(refund) {
-      refund.appeal == id
-        and refund.trip == case.appeal.trip
+      refund.fits(case.appeal)
         and @accounts.get(refund.trip) is some(account)
         and account.refunds.has(refund)
+        and account.has_settled(case.appeal, refund)
     }
   }
   // An account holds nothing else, so only a real refund can lower a later one.
@@ -64,10 +67,10 @@ pub type Book {
   }
   // An account's total is what its trip's appeals hold, and its charge is what one of them named.
   claim every trip: TripId {
-    (@accounts.get(trip)?.total else 0) == refunded_on(@cases, trip)
+    (@accounts.get(trip)?.total else 0) == refunded_on(@cases.values(), trip)
   }
   claim every trip, account in @accounts {
-    account.charge == 0 or names_charge(@cases, trip, account.charge)
+    account.charge == 0 or names_charge(@cases.values(), trip, account.charge)
   }
   claim every method { @continues(old self) }
 
@@ -158,6 +161,13 @@ pub fn Book.decide(edit self, id: AppealId, verdict: Verdict) {
       none => :closed(:nothing_to_refund)
     }
   }
+
+  prove @cases.get(id) is some(decided) and @cases.values().has(decided)
+  prove every trip: TripId, charge: Cents {
+    if names_charge((old @cases).values(), trip, charge) {
+      names_charge(@cases.values(), trip, charge)
+    }
+  }
 }
 
 pub fn Book.mark_paid(edit self, id: AppealId) {
@@ -168,30 +178,6 @@ pub fn Book.mark_paid(edit self, id: AppealId) {
   edit case = @cases.get(id) else panic("only an appeal that was filed is paid")
   :owed(refund) = case.status else panic("only a refund that is owed is paid")
   case.status = :paid(refund)
-}
-
-// Puts back a case that was saved, or returns false if it would break a rule.
-pub fn Book.restore(edit self, take case: Case) -> Bool {
-  claim identical(@cases.values(), (old @cases).values() + if result { [case] } else { [] })
-  claim if result {
-    not (old @cases).has(case.appeal.id) and identical(@cases.get(case.appeal.id), case)
-  }
-
-  claim @differs_only_at(old self, case.appeal.id)
-  claim if case.status.refund() is none {
-    result == (case.appeal.is_well_formed() and not (old @cases).has(case.appeal.id))
-  }
-
-  if @cases.has(case.appeal.id) or case.appeal.refusal() is not none { return false }
-  if case.status.refund() is some(refund) {
-    if refund.appeal != case.appeal.id or refund.trip != case.appeal.trip { return false }
-
-    edit account = @accounts.get_or_insert(refund.trip, Account.new())
-    if not account.restore(refund, case.appeal.trip_charge) { return false }
-  }
-
-  @cases[case.appeal.id] = case
-  true
 }
 
 // The harm itself: two appeals for one trip never both hold a refund for the same segment.
@@ -213,5 +199,5 @@ pub proof fn no_trip_gets_more_than_it_was_charged(book: Book, trip: TripId, cha
     if case.appeal.trip == trip { case.appeal.trip_charge <= charged }
   }
 
-  claim refunded_on(book.cases, trip) <= charged
+  claim refunded_on(book.cases.values(), trip) <= charged
 }
