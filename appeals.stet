@@ -83,10 +83,16 @@ pub fn Desk.new(window: Window) -> Desk uses nothing {
 data Saved { cases: List<Case> }
 Saved is Bytes { is_saved = true }
 
+spec fn is_save_of(saved: [u8], earlier: book.Book) -> Bool {
+  bytes.spells(saved, Saved { cases: earlier.cases.values() })
+}
+
 // Everything that a restart needs, apart from the decisions, which can't be saved. Store it after
 // filing, and between `decide_next` and `post_refunds`: a refund that was posted but not stored is
 // unknown to the next desk, which could grant its segments again.
 pub fn Desk.save(self) -> List<u8> uses nothing {
+  claim is_save_of(result, @book)
+
   bytes.encode(Saved { cases: @book.cases.values() })
 }
 
@@ -102,8 +108,32 @@ pub fn Desk.resume(saved: [u8], window: Window, decision: Decision) -> Desk fail
     bytes.try_decode<Saved>(saved) is some(was) and identical(result.book.cases.values(), was.cases)
   }
 
-  Saved { cases } = bytes.try_decode<Saved>(saved) else fail Unreadable {}
+  // What a desk saved is never refused, and no appeal or outcome in it is lost, moved or altered.
+  claim every earlier: book.Book {
+    if is_save_of(saved, earlier) {
+      succeeds and identical(result.book.cases.values(), earlier.cases.values())
+    }
+  }
+
+  Saved { cases } = read_saved(saved) else fail Unreadable {}
+  prove every earlier: book.Book {
+    if is_save_of(saved, earlier) {
+      identical(cases, earlier.cases.values()) and book.keep_rules(cases)
+    }
+  } by {
+    book.every_book_keeps_rules(earlier)
+  }
+
   Desk.for_book(book.Book.of(cases) else fail Unreadable {}, window, decision)
+}
+
+fn read_saved(saved: [u8]) -> Saved? {
+  claim every was: Saved {
+    if bytes.spells(saved, was) { identical(result, was) }
+  }
+
+  proof maps_go_by_entries()
+  bytes.try_decode<Saved>(saved)
 }
 
 fn Desk.for_book(take saved: book.Book, window: Window, decision: Decision) -> Desk {

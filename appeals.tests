@@ -336,3 +336,14 @@ test "a saved refund has to be what its segments are worth, unless the trip's ch
   higher = paid_case("2", "ferry", 2_000, trip_charge: 3_000)
   expect not resumes([two_roads("1", both, 600, trip_charge: 500), higher])
 }
+
+test "an empty desk, and a window that never ends, survive a restart" {
+  runs.keeping(() => {
+    forever = Duration.from_ms(Int.max_value())
+    var desk = Desk.resume(Desk.new(0s).save(), forever, check_images)
+    due = desk.file_trip("1")
+
+    desk = Desk.resume(desk.save(), 0s, check_images)
+    expect desk.next_due() == due and desk.decide_next() is none
+  })
+}

@@ -113,8 +113,7 @@ pub fn Account.grant(edit self, appeal: Appeal) -> Refund? {
   refund
 }
 
-// Puts back a refund that was saved, or returns false if it would break a rule. The refunds may
-// come in any order, so their total is held to the highest charge that their appeals have named.
+// Puts back a refund that was saved, or returns false if it would break a rule.
 pub fn Account.restore(edit self, take refund: Refund, trip_charge: Cents) -> Bool {
   claim result
     == (old @total + refund.cents <= max(old @charge, trip_charge)

@@ -40,3 +40,16 @@ test "only a refund uses up a segment, and only on its own trip" {
   expect book.status("4") == :closed(:nothing_to_refund)
   expect book.cents("5") == 200
 }
+
+test "a book can be rebuilt, whatever the order in which its appeals were decided" {
+  var book = Book.new()
+  book.file(car_appeal("0", [segment("a", 10), segment("b", 10)], trip_charge: 300), noon())
+  book.file(car_appeal("1", [segment("b", 10), segment("c", 10)], trip_charge: 1_000), noon())
+  book.file(car_appeal("2", [segment("c", 10), segment("d", 10)], trip_charge: 500), noon())
+
+  var waiting = book.cases.keys()
+  while not waiting.is_empty() {
+    book.decide(waiting.remove(each(0..waiting.size)), :upheld)
+    expect Book.of(book.cases.values())?.cases == book.cases
+  }
+}

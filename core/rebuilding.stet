@@ -2,17 +2,105 @@
 
 part of book
 
+// A book's rules, in terms of its cases alone.
+pub spec fn keep_rules(cases: [Case]) -> Bool {
+  opaque
+  have_distinct_ids(cases)
+    and share_no_segment(cases)
+    and are_within_charges(cases)
+    and every case in cases { is_justified(case, cases) }
+}
+
+spec fn have_distinct_ids(cases: [Case]) -> Bool {
+  every j in 0..cases.size {
+    every i in 0..j { cases[i].appeal.id != cases[j].appeal.id }
+  }
+}
+
+spec fn Case.refunds_segment(self, trip: TripId, id: SegmentId) -> Bool {
+  @appeal.trip == trip and @status.refund() is some(refund) and refund.segments.has(id)
+}
+
+spec fn share_no_segment(cases: [Case]) -> Bool {
+  every j in 0..cases.size {
+    every i in 0..j {
+      every id: SegmentId {
+        not (cases[i].refunds_segment(cases[j].appeal.trip, id)
+          and cases[j].refunds_segment(cases[j].appeal.trip, id))
+      }
+    }
+  }
+}
+
+spec fn are_within_charges(cases: [Case]) -> Bool {
+  every trip: TripId {
+    refunded_on(cases, trip) == 0 or any case in cases {
+      case.appeal.trip == trip
+        and case.status.refund() is not none
+        and refunded_on(cases, trip) <= case.appeal.trip_charge
+    }
+  }
+}
+
+// The appeal could have been filed, and any refund is neither too much for it nor too little.
+spec fn is_justified(case: Case, cases: [Case]) -> Bool {
+  trip = case.appeal.trip
+  case.appeal.is_well_formed()
+    and if case.status.refund() is some(refund) {
+      refund.fits(case.appeal)
+        and (refund.cents == refund.worth(case.appeal)
+          or refunded_on(cases, trip) >= case.appeal.trip_charge)
+        and every segment in case.appeal.segments {
+          any other in cases { other.refunds_segment(trip, segment.id) }
+        }
+    }
+}
+
+// So `Book.of` accepts the cases of every book.
+pub proof fn every_book_keeps_rules(book: Book) {
+  claim keep_rules(book.cases.values())
+
+  cases = book.cases.values()
+  prove hold_refunds(book.accounts, cases)
+  prove have_distinct_ids(cases)
+  prove share_no_segment(cases)
+  prove are_within_charges(cases)
+  prove every case in cases { is_justified(case, cases) } by {
+    accounts_judge_alike(book.accounts, cases, case)
+  }
+}
+
+// An account can stand in for its trip's cases when a refund is judged.
+proof fn accounts_judge_alike(accounts: Map<TripId, Account>, cases: [Case], case: Case) {
+  require hold_refunds(accounts, cases)
+  claim if accounts.get(case.appeal.trip) is some(account) {
+    account.total == refunded_on(cases, case.appeal.trip) and every id: SegmentId {
+      account.has_refunded(id) == any other in cases { other.refunds_segment(case.appeal.trip, id) }
+    }
+  }
+}
+
 // Makes a book from the cases that were saved, or returns none if they break a rule.
 pub fn Book.of(take saved: List<Case>) -> Book? {
+  claim if keep_rules(saved) { result is not none }
   claim if result is some(book) { identical(book.cases.values(), saved) }
 
   accounts = try accounts_for(saved)
+  prove every case in saved {
+    if is_justified(case, saved) and case.status.refund() is some(refund) {
+      accounts.get(case.appeal.trip) is some(account) and account.has_settled(case.appeal, refund)
+    }
+  } by {
+    accounts_judge_alike(accounts, saved, case)
+  }
+
   if not saved.all(case => is_borne_out(case, accounts)) { return none }
   Book { cases: try by_id(saved), accounts }
 }
 
 // Returns none if two cases have the same id.
 fn by_id(take saved: List<Case>) -> Map<AppealId, Case>? {
+  claim (result is not none) == have_distinct_ids(saved)
   claim if result is some(cases) {
     identical(cases.values(), saved) and every id, case in cases { case.appeal.id == id }
   }
@@ -50,12 +138,14 @@ spec fn hold_refunds(accounts: Map<TripId, Account>, cases: [Case]) -> Bool {
 
 // Returns none if a trip's refunds share a segment, or exceed its charge.
 fn accounts_for(cases: [Case]) -> Map<TripId, Account>? {
+  claim if share_no_segment(cases) and are_within_charges(cases) { result is not none }
   claim if result is some(accounts) {
     hold_refunds(accounts, cases) and every trip, account in accounts {
       account.charge == 0 or names_charge(cases, trip, account.charge)
     }
   }
 
+  charges = highest_charges(cases)
   var accounts = Map<TripId, Account>()
   for at, case in cases {
     invariant hold_refunds(accounts, cases[..at])
@@ -64,11 +154,34 @@ fn accounts_for(cases: [Case]) -> Map<TripId, Account>? {
     }
 
     refund = case.status.refund() else continue
-    edit account = accounts.get_or_insert(case.appeal.trip, Account.new())
-    if not account.restore(refund, case.appeal.trip_charge) { return none }
+    trip = case.appeal.trip
+    charge = charges.get(trip) else panic("each trip that has a refund has a charge")
+    prove refunded_on(cases[..at], trip) + refund.cents <= refunded_on(cases, trip)
+    edit account = accounts.get_or_insert(trip, Account.new())
+    if not account.restore(refund, charge) { return none }
   }
 
   accounts
+}
+
+// A trip's refunds may have been granted in any order, so their total is held to the highest charge
+// that their appeals named.
+fn highest_charges(cases: [Case]) -> Map<TripId, Cents> {
+  claim every trip, charge in result { names_charge(cases, trip, charge) }
+  claim every case in cases {
+    if case.status.refund() is not none {
+      result.get(case.appeal.trip) is some(charge) and case.appeal.trip_charge <= charge
+    }
+  }
+
+  var charges = Map<TripId, Cents>()
+  for case in cases {
+    if case.status is not (:owed(_) | :paid(_)) { continue }
+    edit charge = charges.get_or_insert(case.appeal.trip, case.appeal.trip_charge)
+    charge = max(charge, case.appeal.trip_charge)
+  }
+
+  charges
 }
 
 fn is_borne_out(case: Case, accounts: Map<TripId, Account>) -> Bool {
