@@ -35,6 +35,8 @@
 - An appeal is refused if its id has been used, if it has no segments or repeats one, if a segment
   lacks the rate for either class, or if a segment's difference doesn't fit in 64 bits of cents.
 - A refund that can't be posted stays owed for as long as that lasts, and holds up no other.
+- A save carries a CRC-32, and `resume` refuses it if that's wrong. Saves from before there was one
+  still resume, but a build from before then can't read a newer save.
 - `resume` refuses a refund that isn't for its own appeal's segments, that leaves out one that no other
   refund has, or that isn't what they're worth. It may be less only if the charge that its appeal
   names has been used up.

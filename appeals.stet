@@ -12,6 +12,7 @@ import tasks
 import ./core/account
 import ./core/appeal
 import ./core/book
+import ./core/checksum
 import ./core/pricing
 
 pub type Appeal = appeal.Appeal
@@ -84,7 +85,8 @@ data Saved { cases: List<Case> }
 Saved is Bytes { is_saved = true }
 
 spec fn is_save_of(saved: [u8], earlier: book.Book) -> Bool {
-  bytes.spells(saved, Saved { cases: earlier.cases.values() })
+  checksum.is_intact(saved)
+    and bytes.spells(saved[checksum.header_size..], Saved { cases: earlier.cases.values() })
 }
 
 // Everything that a restart needs, apart from the decisions, which can't be saved. Store it after
@@ -93,10 +95,10 @@ spec fn is_save_of(saved: [u8], earlier: book.Book) -> Bool {
 pub fn Desk.save(self) -> List<u8> uses nothing {
   claim is_save_of(result, @book)
 
-  bytes.encode(Saved { cases: @book.cases.values() })
+  checksum.wrap(bytes.encode(Saved { cases: @book.cases.values() }))
 }
 
-// The bytes aren't from `Desk.save`, or what they hold breaks a rule.
+// The bytes aren't from `Desk.save`, they've been damaged, or what they hold breaks a rule.
 pub data Unreadable {}
 
 // Carries on from what `save` returned. Each appeal that was waiting keeps the end of its window,
@@ -105,8 +107,12 @@ pub fn Desk.resume(saved: [u8], window: Window, decision: Decision) -> Desk fail
     uses nothing {
   claim if succeeds { result.window == window }
   claim if succeeds {
-    bytes.try_decode<Saved>(saved) is some(was) and identical(result.book.cases.values(), was.cases)
+    checksum.unwrap(saved) is some(contents)
+      and bytes.try_decode<Saved>(contents) is some(was)
+      and identical(result.book.cases.values(), was.cases)
   }
+
+  claim if checksum.has_one_wrong_byte(saved) { fails }
 
   // What a desk saved is never refused, and no appeal or outcome in it is lost, moved or altered.
   claim every earlier: book.Book {
@@ -115,7 +121,8 @@ pub fn Desk.resume(saved: [u8], window: Window, decision: Decision) -> Desk fail
     }
   }
 
-  Saved { cases } = read_saved(saved) else fail Unreadable {}
+  contents = checksum.unwrap(saved) else fail Unreadable {}
+  Saved { cases } = read_saved(contents) else fail Unreadable {}
   prove every earlier: book.Book {
     if is_save_of(saved, earlier) {
       identical(cases, earlier.cases.values()) and book.keep_rules(cases)
@@ -127,13 +134,13 @@ pub fn Desk.resume(saved: [u8], window: Window, decision: Decision) -> Desk fail
   Desk.for_book(book.Book.of(cases) else fail Unreadable {}, window, decision)
 }
 
-fn read_saved(saved: [u8]) -> Saved? {
+fn read_saved(contents: [u8]) -> Saved? {
   claim every was: Saved {
-    if bytes.spells(saved, was) { identical(result, was) }
+    if bytes.spells(contents, was) { identical(result, was) }
   }
 
   proof maps_go_by_entries()
-  bytes.try_decode<Saved>(saved)
+  bytes.try_decode<Saved>(contents)
 }
 
 fn Desk.for_book(take saved: book.Book, window: Window, decision: Decision) -> Desk {

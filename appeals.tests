@@ -275,7 +275,7 @@ fn with_bit_changed(saved: [u8], bit: Int) -> List<u8> {
   damaged
 }
 
-test "no changed bit gets a segment paid twice, or paid another amount" {
+test "even with no checksum, no changed bit gets a segment paid twice, or paid another amount" {
   runs.keeping(() => {
     var desk = Desk.new(0s)
     _ = desk.file(bridge_appeal("1"), _ => :upheld)
@@ -345,5 +345,40 @@ test "an empty desk, and a window that never ends, survive a restart" {
 
     desk = Desk.resume(desk.save(), 0s, check_images)
     expect desk.next_due() == due and desk.decide_next() is none
+  })
+}
+
+// A desk with an appeal in each state.
+fn busy_desk() -> Desk {
+  var desk = Desk.new(0s)
+  desk.uphold("paid")
+  expect desk.post() == 0
+  desk.uphold("owed")
+  _ = desk.file(car_appeal("closed", [segment("a", 10)]), _ => :rejected)
+  expect desk.decide_next() == "closed"
+  _ = desk.file(bridge_appeal("waiting"), check_images)
+  desk
+}
+
+test "a save in which any one bit has changed is refused" {
+  runs.keeping(() => {
+    saved = busy_desk().save()
+    for bit in 0..saved.size * 8 {
+      expect Desk.resume(with_bit_changed(saved, bit), 0s, check_images) fails Unreadable {}
+    }
+  })
+}
+
+// What `busy_desk` saved, before and after saves had a checksum.
+const without_checksum: [u8] = embed "golden/without_checksum.bytes"
+const with_checksum: [u8] = embed "golden/with_checksum.bytes"
+
+test "what each release saved can still be resumed" {
+  runs.keeping(() => {
+    var desk = Desk.resume(each(without_checksum, with_checksum), 0s, _ => :upheld)
+    expect desk.save() == with_checksum
+    expect desk.status("paid") is some(:paid(_)) and desk.status("closed") == :closed(:rejected)
+    expect desk.wait_until_due() and desk.decide_next() == "waiting" and desk.post() == 0
+    expect Payments.post.calls.map(call => call.args.refund.cents) == [200, 253]
   })
 }
