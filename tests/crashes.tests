@@ -1,0 +1,81 @@
+// Runs README.md's back office through crashes, disk failures and lost payments.
+
+import appeals { Appeal, AppealId, Class, Desk, Payments, Rate, Refund, Segment, Verdict }
+import io
+import net
+import runs
+import sim
+import system { FakeDisk }
+
+// Pays once for each appeal, as the port asks of its provider.
+shared type FakeBank { paid: Map<AppealId, Refund> = Map() }
+
+FakeBank is Payments {
+  fn post(edit self, _host: net.Host, refund: Refund) -> Payments.post {
+    if sim.should_fail("post") { return :failed }
+    expect @paid.get_or_insert(refund.appeal, refund) == refund
+    :posted
+  }
+}
+
+port Images {
+  show_a_car(id: AppealId) -> Bool
+}
+
+// Only upholds an appeal the first time, so a decision that is lost in a crash comes out
+// differently.
+shared type FakeImages { seen: Set<AppealId> = Set() }
+
+FakeImages is Images {
+  fn show_a_car(edit self, id: AppealId) -> Bool { @seen.add(id) }
+}
+
+with Payments = FakeBank {},
+  Images = FakeImages {},
+  Fs, Disk, FileInfo, FileControl = FakeDisk.new()
+
+fn check_images(appeal: Appeal) -> Verdict {
+  if Images.show_a_car(appeal.id) { :upheld } else { :rejected }
+}
+
+// Every appeal is for the same segment, which is worth 253 cents.
+fn bridge_appeal(id: AppealId) -> Appeal {
+  rates = Map.of_pairs([(Class("truck"), Rate(150)), (Class("car"), Rate(49))])
+  bridge = Segment { id: "bridge", distance: 2.5, charged_as: "truck", rates }
+  Appeal { id, trip: "trip", trip_charge: 1_283, segments: [bridge], claimed: "car" }
+}
+
+fn open_desk() -> Desk {
+  saved = io.read("desk.bytes") catch io.Error { reason: :missing, .. } { return Desk.new(1s) }
+  Desk.resume(saved, 1s, check_images) catch _ { panic("a save was refused") }
+}
+
+// Returns the refunds that the desk counts as paid.
+fn run_back_office(ids: [AppealId]) -> List<Refund> {
+  runs.keeping(() => {
+    var desk = open_desk()
+    for id in ids {
+      if desk.status(id) is none { _ = desk.file(bridge_appeal(id), check_images) }
+    }
+
+    loop {
+      io.save("desk.bytes", desk.save())
+      _ = desk.post_refunds(refund => Payments.post("pay.example", refund))
+      if not desk.wait_until_due() { break }
+      while desk.decide_next() is not none {}
+    }
+
+    io.save("desk.bytes", desk.save())
+    ids.filter_map(id => if desk.status(id) is some(:paid(refund)) { refund } else { none })
+  })
+}
+
+test "whatever crashes, a back office that saves before it posts refunds a segment once" {
+  simulate(() => sim.with_crashes(() => {
+    _ = run_back_office(["1", "2"]) catch _ {}  // The disk may fail, and the next run carries on.
+  }))
+
+  // The driver appeals again, in case both decisions were lost.
+  paid = run_back_office(["1", "2", "3"])
+  expect paid.map(refund => refund.cents) == [253] and Payments.paid.values() == paid
+}
