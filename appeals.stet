@@ -286,16 +286,14 @@ proof fn front_of_queue_is_next(desk: Desk) {
   claim if desk.queue.peek() is some(front) { desk.book.is_next(front.id) }
 
   if desk.queue.peek() is some(front) {
+    // Nothing in the queue goes before its front, and each waiting appeal is in it.
     heap_root_is_minimum(desk.queue.items(), goes_first)
     cases = desk.book.cases.values()
-    prove cases[front.place].appeal.id == front.id
-    prove cases[front.place].status is :waiting
     prove every at, other in cases {
       if other.status is :waiting {
         front.due < other.review_ends or (front.due == other.review_ends and front.place <= at)
       }
     } by {
-      prove desk.queue.items().count(pending => pending.id == other.appeal.id) == 1
       if desk.queue.items().first_where(pending => pending.id == other.appeal.id) is some(queued) {
         prove queued.place == at
       }

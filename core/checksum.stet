@@ -59,10 +59,5 @@ proof fn one_wrong_byte_shows(saved: [u8], at: Int, right: u8) {
   require 0 <= at < saved.size
   claim if right != saved[at] and is_intact(saved) { not is_intact(saved.with_item_at(at, right)) }
 
-  if at >= 6 {
-    prove saved.with_item_at(at, right)[6..] == saved[6..].with_item_at(at - 6, right)
-    crc.crc32_shows_change(0, saved[6..], at - 6, right)
-  } else if saved.size >= 6 {
-    prove saved.with_item_at(at, right)[6..] == saved[6..]
-  }
+  if at >= 6 { crc.crc32_shows_change(0, saved[6..], at - 6, right) }
 }
