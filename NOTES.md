@@ -12,6 +12,8 @@
 - **Does "at most once" have to hold through a crash?** The spec doesn't mention restarts. A decision
   that ran but wasn't saved runs again after one. No money has moved for it, as long as the back
   office saves before it posts.
+- **How long should a save with no checksum be accepted?** For good, at present, since refusing one
+  would lose its appeals. Damage to one can go unnoticed, so stop once every desk has saved again.
 
 ## Rules that must always hold
 1. I get back the class rate difference times the distance, with each segment rounded to the cent

@@ -69,7 +69,7 @@ fn main() {
 | `decide_next()` | Runs one decision that is due. The appeal is then closed, or its refund is owed. |
 | `post_refunds(send)` | Sends what's owed, and returns how many weren't confirmed. Call it again for those. |
 | `status(id)`, `case(id)` | Say what has come of an appeal. |
-| `save()`, `Desk.resume(…)` | Carry the appeals and their refunds over a restart. |
+| `save()`, `Desk.resume(…)` | Carry the appeals and their refunds over a restart. A damaged save fails with `Unreadable`. |
 
 Rates are cents per kilometre, to two places, and distances are kilometres, to three. demo/main.stet
 handles three overlapping appeals for one trip. NOTES.md has the rules, and the open questions.
@@ -83,19 +83,45 @@ handles three overlapping appeals for one trip. NOTES.md has the rules, and the 
   priced. It's then never lost or altered.
 - A decision runs only for a waiting appeal whose window has ended, by the wall clock. That appeal
   never waits again, and its outcome never changes, except that an owed refund becomes paid.
-- `decide_next` decides an appeal whenever one is due, unless its task is canceled.
-- No two appeals for a trip hold refunds for the same segment, even after `resume`.
+- `decide_next` decides an appeal whenever one is due, unless its task is canceled. It takes the one
+  whose window ended first, and of those that tie, the one that was filed first.
+- `next_due` is the end of the earliest waiting appeal's window, and is none only if nothing waits.
+  `wait_until_due` returns true only once that moment has come. While an appeal waits, it returns
+  false only if its task is canceled or its sleep is cut short.
 - Only an owed refund is sent, and it counts as paid exactly when the answer is `:posted`.
-  `post_refunds` sends each owed refund once, unless it's canceled.
+  `post_refunds` sends each owed refund once, unless it's canceled, and returns exactly how many are
+  still owed.
+- `resume` accepts whatever `save` wrote, and has the same appeals, windows and outcomes, in the same
+  order. This takes two Maps with the same entries in the same order to be the same.
+- `resume` refuses a save in which any one byte has changed.
+
+These hold for every desk, whatever bytes it was resumed from:
+
+- No two appeals for a trip hold refunds for the same segment.
+- A trip's refunds add up to no more than the highest charge that its refunded appeals name.
+- A refund covers only segments that its own appeal names, and leaves out only those that another
+  refund has. It's what they're worth, or less only if the charge that its appeal names is used up.
+
+### Where the proofs stop
+
+- The checksum is a CRC-32. It can miss damage to several bytes, about once in four billion times,
+  and anyone who edits a save on purpose can work out a new one.
+- A save from before there was a checksum is held only to the three rules above, and to the rules of
+  filing. They can't show that a waiting appeal's rates or window have changed, or how a charge was
+  shared among the refunds that it cut. Saving the desk again gives it a checksum.
+- The proofs are about one desk and one save. That no money moves twice across a crash also rests on
+  what's up to you, below.
 
 ## What's only tested
 
-- That an appeal gets the decision that was stored with it, and that ties go in the order of filing.
-- The two one-line helpers that call your decision and your `send`. The proofs count their calls.
-- `wait_until_due`.
-- That `resume` accepts whatever `save` wrote, and refuses refunds that exceed their trip's charge.
+- That an appeal gets the decision that was stored with it.
+- The one-line helpers that call your decision and your `send`, whose calls the proofs count, and
+  those that look up an appeal or ask whether the task is canceled.
+- That `wait_until_due` sleeps no longer than it has to.
+- That a save which is cut short is refused, and that one with no checksum still resumes.
+- That a back office like the one above refunds a segment once, through crashes and lost payments.
 
-The tests also compare a desk with a plain model, simulate lost payments, and run 200,000 appeals.
+The tests also compare a desk with a plain model, and run 200,000 appeals.
 
 ## What's up to you
 
