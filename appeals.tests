@@ -171,6 +171,21 @@ test "a refund that isn't confirmed stays owed, and holds up no other" {
   })
 }
 
+test "a send that runs out of its own time holds up no other" {
+  runs.keeping(() => {
+    var desk = Desk.new(0s)
+    desk.uphold("slow")
+    desk.uphold("quick")
+    still_owed = desk.post_refunds(refund => tasks.limit_waits(5s, () => {
+      // Looking up this driver's account uses up the time, so the post is canceled.
+      if refund.appeal == "slow" { _ = tasks.sleep(1m) }
+      Payments.post("pay.example", refund)
+    }))
+
+    expect still_owed == 1 and desk.status("quick") is some(:paid(_))
+  })
+}
+
 test "a canceled task stops posting" {
   Payments.post.answer_next(:canceled)
   runs.keeping(() => {
