@@ -320,7 +320,7 @@ pub fn Desk.post_refunds(edit self, send: fn(Refund) -> Payments.post) -> Size {
   }
 
   // None is left out, unless the task is canceled.
-  claim send_refund returned :canceled or every id in old @unposted {
+  claim is_canceled returned true or every id in old @unposted {
     any send_refund(refund, _) returned _ { refund.appeal == id }
   }
 
