@@ -303,7 +303,7 @@ proof fn front_of_queue_is_next(desk: Desk) {
 
 // Sends each refund that is owed, and returns how many are still owed afterward. Those are sent
 // again by the next call. Pass `refund => Payments.post(host, refund)`.
-pub fn Desk.post_refunds(edit self, send: fn(Refund) -> Payments.post) -> Size {
+pub fn Desk.post_refunds(edit self, send: fn(Refund) -> Payments.post) -> Size uses tasks {
   // Only what's owed is sent, and a refund is paid exactly when its posting is confirmed.
   claim before send_refund(refund, _) { (old @book).status(refund.appeal) == :owed(refund) }
   claim before send_refund(refund, _) {
@@ -341,8 +341,9 @@ pub fn Desk.post_refunds(edit self, send: fn(Refund) -> Payments.post) -> Size {
         @book.mark_paid(id)
         @unposted.swap_remove(id)
       }
-      :failed | :timed_out | :malformed | :cut_short(_) => {}
-      :canceled => break
+      // A send that has a time limit of its own can be canceled while this task carries on.
+      :canceled if is_canceled() => break
+      :canceled | :failed | :timed_out | :malformed | :cut_short(_) => {}
     }
   }
 

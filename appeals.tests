@@ -158,7 +158,7 @@ test "a refund is posted once, and an appeal that is closed or waiting posts not
 }
 
 test "a refund that isn't confirmed stays owed, and holds up no other" {
-  Payments.post.answer_next(each(:failed, :timed_out, :malformed, :cut_short(:posted)))
+  Payments.post.answer_next(each(:failed, :timed_out, :canceled, :malformed, :cut_short(:posted)))
   runs.keeping(() => {
     var desk = Desk.new(0s)
     desk.uphold("1")
@@ -187,12 +187,11 @@ test "a send that runs out of its own time holds up no other" {
 }
 
 test "a canceled task stops posting" {
-  Payments.post.answer_next(:canceled)
   runs.keeping(() => {
     var desk = Desk.new(0s)
     desk.uphold("1")
     desk.uphold("2")
-    expect desk.post() == 2 and Payments.post.calls.size == 1
+    expect tasks.limit_waits(0s, () => desk.post()) == 2 and Payments.post.calls.size == 1
   })
 }
 
