@@ -239,6 +239,23 @@ test "a resumed desk carries on where the saved one was" {
   expect Payments.post.calls.map(call => call.args.refund.cents) == [200, 200, 20]
 }
 
+test "resuming doesn't copy what the decision captures for each waiting appeal" {
+  // The desk takes a few megabytes. A copy of the verdicts for each appeal would take about 300.
+  upheld = tasks.isolated(limits: tasks.Limits { memory: 32 << 20 }, () => runs.keeping(() => {
+    ids = List.filled_by(2_000, at => AppealId("{at}"))
+    var desk = Desk.new(0s)
+    for id in ids {
+      _ = desk.file(car_appeal(id, [segment("a", 10)]), _ => :rejected)
+    }
+
+    verdicts = Map.of(ids, id => (id, Verdict.upheld))
+    desk = Desk.resume(desk.save(), 0s, filed => verdicts.get(filed.id) else :inconclusive)
+    desk.decide_next() == "0" and desk.status("0") is some(:owed(_))
+  }))
+
+  expect upheld
+}
+
 test "saved bytes that are cut short are refused" {
   runs.keeping(() => {
     var desk = Desk.new(0s)
