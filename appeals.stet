@@ -13,6 +13,7 @@ import ./core/account
 import ./core/appeal
 import ./core/book
 import ./core/checksum
+import ./core/decision { StoredDecision }
 import ./core/pricing
 
 pub type Appeal = appeal.Appeal
@@ -33,7 +34,7 @@ pub type Verdict = book.Verdict
 
 // Checks an appeal's roadside images. It may use ports and wait. It gets only one try, so it should
 // return `:inconclusive` if it can't reach the images.
-pub type Decision = later fn(Appeal) -> Verdict
+pub type Decision = decision.Decision
 
 // How long an appeal waits between being filed and being decided.
 pub type Window = Duration where it >= 0s
@@ -47,7 +48,7 @@ pub port Payments {
 }
 
 // `place` is the number of appeals that were filed before this one.
-type Pending { id: AppealId, due: Moment, place: Size, decision: Decision }
+type Pending { id: AppealId, due: Moment, place: Size, decision: StoredDecision }
 
 fn goes_first(a: Pending, b: Pending) -> Bool {
   a.due < b.due or (a.due == b.due and a.place < b.place)
@@ -103,7 +104,7 @@ pub data Unreadable {}
 
 // Carries on from what `save` returned. Each appeal that was waiting keeps the end of its window,
 // and gets `decision`. `window` is for the appeals that are filed from now on.
-pub fn Desk.resume(saved: [u8], window: Window, decision: Decision) -> Desk fails Unreadable
+pub fn Desk.resume(saved: [u8], window: Window, take decision: Decision) -> Desk fails Unreadable
     uses nothing {
   claim if succeeds { result.window == window }
   claim if succeeds {
@@ -131,7 +132,7 @@ pub fn Desk.resume(saved: [u8], window: Window, decision: Decision) -> Desk fail
     book.every_book_keeps_rules(earlier)
   }
 
-  Desk.for_book(book.Book.of(cases) else fail Unreadable {}, window, decision)
+  Desk.for_book(book.Book.of(cases) else fail Unreadable {}, window, StoredDecision.of(decision))
 }
 
 fn read_saved(contents: [u8]) -> Saved? {
@@ -143,7 +144,7 @@ fn read_saved(contents: [u8]) -> Saved? {
   bytes.try_decode<Saved>(contents)
 }
 
-fn Desk.for_book(take saved: book.Book, window: Window, decision: Decision) -> Desk {
+fn Desk.for_book(take saved: book.Book, window: Window, take decision: StoredDecision) -> Desk {
   claim identical(result.book, saved) and result.window == window
 
   spec cases = saved.cases.values()
@@ -200,8 +201,8 @@ pub fn Desk.file(edit self, take appeal: Appeal, take decision: Decision) -> Mom
   claim @book.differs_only_at(old @book, appeal.id)
   claim if succeeds { @book.cases.keys() == (old @book).cases.keys() + [appeal.id] }
 
-  pending = Pending { id: appeal.id, due: Clock.now() + @window, place: @book.cases.size, decision }
-  due = pending.due
+  due = Clock.now() + @window
+  pending = Pending { id: appeal.id, due, place: @book.cases.size, decision: StoredDecision.of(decision) }
   @book.file(appeal, due)
   @queue.push(pending, goes_first)
   due
@@ -240,8 +241,8 @@ pub fn Desk.wait_until_due(self) -> Bool uses Clock.now, tasks, Timer {
 // refund is then owed. Returns none if no window has ended, or if the task has been canceled.
 pub fn Desk.decide_next(edit self) -> AppealId? uses Clock.now, tasks {
   // One decision runs at most, and only for a waiting appeal whose window has ended.
-  claim run_decision.calls.size <= 1
-  claim before run_decision(appeal, _) {
+  claim StoredDecision.run.calls.size <= 1
+  claim before StoredDecision.run(_, appeal) {
     last Clock.now returned now and (old @book).is_due(appeal.id, now)
   }
 
@@ -249,7 +250,7 @@ pub fn Desk.decide_next(edit self) -> AppealId? uses Clock.now, tasks {
   claim if result is some(id) { (old @book).is_next(id) }
 
   // That appeal gets the verdict's outcome, so it's never waiting again.
-  claim every run_decision(appeal, _) returned verdict {
+  claim every StoredDecision.run(_, appeal) returned verdict {
     result == appeal.id
       and identical((old self).case(appeal.id)?.appeal, appeal)
       and @status(appeal.id) is some(status)
@@ -257,7 +258,7 @@ pub fn Desk.decide_next(edit self) -> AppealId? uses Clock.now, tasks {
   }
 
   claim match result {
-    some(id) => run_decision called and @book.differs_only_at(old @book, id)
+    some(id) => StoredDecision.run called and @book.differs_only_at(old @book, id)
     none => identical(@book, old @book)
   }
 
@@ -276,7 +277,7 @@ pub fn Desk.decide_next(edit self) -> AppealId? uses Clock.now, tasks {
   proof front_of_queue_is_next(self)
   pending = @queue.pop(goes_first) else panic("the queue has an appeal that is due")
   case = @book.cases.get(pending.id) else panic("each appeal in the queue is in the book")
-  verdict = run_decision(case.appeal, pending.decision)
+  verdict = pending.decision.run(case.appeal)
   @book.decide(pending.id, verdict)
   if @book.status(pending.id) is some(:owed(_)) { @unposted.add(pending.id) }
   pending.id
@@ -350,7 +351,6 @@ pub fn Desk.post_refunds(edit self, send: fn(Refund) -> Payments.post) -> Size u
   @unposted.size
 }
 
-// These three are here for the claims, which can't name a stored function or one from `tasks`.
-fn run_decision(appeal: Appeal, decision: Decision) -> Verdict { decision(appeal) }
+// These two are here for the claims, which can't name a caller's function or one from `tasks`.
 fn send_refund(refund: Refund, send: fn(Refund) -> Payments.post) -> Payments.post { send(refund) }
 fn is_canceled() -> Bool { tasks.is_canceled() }
