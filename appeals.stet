@@ -47,8 +47,12 @@ pub port Payments {
   post(host: net.Host, refund: Refund) dials host, keeps within 30s -> posted | failed
 }
 
-// `place` is the number of appeals that were filed before this one.
-type Pending { id: AppealId, due: Moment, place: Size, decision: StoredDecision }
+type Pending {
+  id: AppealId,
+  due: Moment,
+  place: Size,                // The number of appeals that were filed before this one.
+  decision: StoredDecision?,  // None for an appeal that came from a save.
+}
 
 fn goes_first(a: Pending, b: Pending) -> Bool {
   a.due < b.due or (a.due == b.due and a.place < b.place)
@@ -61,6 +65,7 @@ pub unique type Desk {
   book: book.Book,
   queue: Heap<Pending>,
   unposted: Set<AppealId>,
+  resumed_with: StoredDecision?,  // The appeals that came from a save all share this.
 }
   claim is_heap(@queue.items(), goes_first)
   // The queue holds each waiting appeal once, and nothing else.
@@ -72,6 +77,9 @@ pub unique type Desk {
   claim every id, case in @book.cases {
     @queue.items().count(pending => pending.id == id) == if case.status is :waiting { 1 } else { 0 }
   }
+  claim every pending in @queue.items() {
+    pending.decision is not none or @resumed_with is not none
+  }
   claim every id: AppealId { @unposted.has(id) == (@book.status(id) is some(:owed(_))) }
   claim @unposted.size == @book.owed_count()
   claim every method { @book.continues(old @book) and @window == old @window }
@@ -79,7 +87,7 @@ pub unique type Desk {
 pub fn Desk.new(window: Window) -> Desk uses nothing {
   claim result.window == window and result.book.cases.is_empty()
 
-  Desk { window, book: book.Book.new(), queue: Heap(), unposted: Set() }
+  Desk { window, book: book.Book.new(), queue: Heap(), unposted: Set(), resumed_with: none }
 }
 
 data Saved { cases: List<Case> }
@@ -172,13 +180,14 @@ fn Desk.for_book(take saved: book.Book, window: Window, take decision: StoredDec
     case = saved.cases.value_at(place)
     id = case.appeal.id
     match case.status {
-      :waiting => queue.push(Pending { id, due: case.review_ends, place, decision }, goes_first)
+      :waiting =>
+        queue.push(Pending { id, due: case.review_ends, place, decision: none }, goes_first)
       :owed(_) => unposted.add(id)
       :closed(_) | :paid(_) => {}
     }
   }
 
-  Desk { window, book: saved, queue, unposted }
+  Desk { window, book: saved, queue, unposted, resumed_with: decision }
 }
 
 // The appeal that was filed with this id, the end of its review window, and its status.
@@ -202,7 +211,13 @@ pub fn Desk.file(edit self, take appeal: Appeal, take decision: Decision) -> Mom
   claim if succeeds { @book.cases.keys() == (old @book).cases.keys() + [appeal.id] }
 
   due = Clock.now() + @window
-  pending = Pending { id: appeal.id, due, place: @book.cases.size, decision: StoredDecision.of(decision) }
+  pending = Pending {
+    id: appeal.id,
+    due,
+    place: @book.cases.size,
+    decision: StoredDecision.of(decision),
+  }
+
   @book.file(appeal, due)
   @queue.push(pending, goes_first)
   due
@@ -277,7 +292,9 @@ pub fn Desk.decide_next(edit self) -> AppealId? uses Clock.now, tasks {
   proof front_of_queue_is_next(self)
   pending = @queue.pop(goes_first) else panic("the queue has an appeal that is due")
   case = @book.cases.get(pending.id) else panic("each appeal in the queue is in the book")
-  verdict = pending.decision.run(case.appeal)
+  decision =
+    pending.decision else @resumed_with else panic("each appeal in the queue has a decision")
+  verdict = decision.run(case.appeal)
   @book.decide(pending.id, verdict)
   if @book.status(pending.id) is some(:owed(_)) { @unposted.add(pending.id) }
   pending.id

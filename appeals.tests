@@ -239,6 +239,19 @@ test "a resumed desk carries on where the saved one was" {
   expect Payments.post.calls.map(call => call.args.refund.cents) == [200, 200, 20]
 }
 
+test "after a restart, the saved appeals share one decision, and a new appeal has its own" {
+  runs.keeping(() => {
+    var desk = Desk.new(0s)
+    for id in [AppealId("1"), "2"] { _ = desk.file_trip(id) }
+    desk = Desk.resume(desk.save(), 0s, _ => :rejected)
+    _ = desk.file(car_appeal("3", [segment("a", 10)]), _ => :upheld)
+
+    while desk.decide_next() is not none {}
+    expect desk.status("1") == :closed(:rejected) and desk.status("2") == :closed(:rejected)
+    expect desk.status("3") is some(:owed(_)) and Images.check never called
+  })
+}
+
 test "resuming doesn't copy what the decision captures for each waiting appeal" {
   // The desk takes a few megabytes. A copy of the verdicts for each appeal would take about 300.
   upheld = tasks.isolated(limits: tasks.Limits { memory: 32 << 20 }, () => runs.keeping(() => {
