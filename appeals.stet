@@ -47,6 +47,9 @@ pub port Payments {
   post(host: net.Host, refund: Refund) dials host, keeps within 30s -> posted | failed
 }
 
+// So the claims on `decide_next` cover every decision that runs.
+claim never uses StoredDecision.run except [Desk.decide_next]
+
 type Pending {
   id: AppealId,
   due: Moment,
