@@ -1,0 +1,61 @@
+// Checks that a backlog's time goes by its size, even if all of its appeals are for one trip.
+
+import appeals { Appeal, AppealId, Class, Desk, Rate, Segment, SegmentId, TripId }
+import runs
+import tasks
+
+data Shape { trips: Size, appeals_per_trip: Size, segments_per_appeal: Size }
+
+const segment_count = 125_000
+
+// Work that grows with the backlog takes under a second, and with its square, minutes.
+const cpu_limit = 15s
+
+// Each segment is worth 200 cents, and no other appeal names it.
+fn appeal(trip: Int, number: Int, shape: Shape) -> Appeal {
+  rates = Map.of_pairs([(Class("truck"), Rate(30)), (Class("car"), Rate(10))])
+  segments = List.filled_by(shape.segments_per_appeal, at => {
+    Segment { id: SegmentId("{number}/{at}"), distance: 10, charged_as: "truck", rates }
+  })
+
+  id = AppealId("{trip}/{number}")
+  Appeal { id, trip: TripId("{trip}"), trip_charge: 300 * segment_count, segments, claimed: "car" }
+}
+
+// Returns the cents that were paid.
+fn refund_backlog(shape: Shape) -> Int {
+  var desk = Desk.new(0s)
+  for trip in 0..shape.trips {
+    for number in 0..shape.appeals_per_trip {
+      _ = desk.file(appeal(trip, number, shape), _ => :upheld)
+    }
+  }
+
+  desk = Desk.resume(desk.save(), 0s, _ => :upheld)
+  while desk.wait_until_due() { _ = desk.decide_next() }
+  desk = Desk.resume(desk.save(), 0s, _ => :upheld)
+
+  var paid = 0
+  _ = desk.post_refunds(refund => {
+    paid += refund.cents
+    :posted
+  })
+
+  paid
+}
+
+fn is_refunded_in_time(shape: Shape) -> Bool {
+  limits = tasks.Limits { cpu: :total(cpu_limit) }
+  paid = tasks.isolated(limits, () => runs.keeping(() => refund_backlog(shape))) catch e {
+    Console.print("{shape}: {e}")
+    return false
+  }
+
+  Console.print("{shape}: paid {paid} cents")
+  paid == 200 * segment_count
+}
+
+fn main() -> u8 {
+  shape = Shape { trips: 1, appeals_per_trip: segment_count, segments_per_appeal: 1 }
+  if is_refunded_in_time(shape) { 0 } else { 1 }
+}
