@@ -1,4 +1,4 @@
-// Checks that a backlog's time goes by its size, even if all of its appeals are for one trip.
+// Checks that a backlog's time goes by its size, however it's split into trips and appeals.
 
 import appeals { Appeal, AppealId, Class, Desk, Rate, Segment, SegmentId, TripId }
 import runs
@@ -56,6 +56,16 @@ fn is_refunded_in_time(shape: Shape) -> Bool {
 }
 
 fn main() -> u8 {
-  shape = Shape { trips: 1, appeals_per_trip: segment_count, segments_per_appeal: 1 }
-  if is_refunded_in_time(shape) { 0 } else { 1 }
+  counts = [1, 50, 2_500, segment_count]
+  for trips in counts {
+    for appeals_per_trip in counts {
+      segments_per_appeal = segment_count / (trips * appeals_per_trip)
+      if segments_per_appeal == 0 { continue }
+      if not is_refunded_in_time(Shape { trips, appeals_per_trip, segments_per_appeal }) {
+        return 1
+      }
+    }
+  }
+
+  0
 }
