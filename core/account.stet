@@ -23,8 +23,12 @@ pub type Account {
   pub readonly refunds: List<Refund> = [],
   pub readonly charge: Cents = 0,  // According to one of the appeals that were refunded.
   pub readonly total: Cents = 0,
+  refunded: Set<SegmentId> = Set(),
 }
   claim @total == @refunds.sum(refund => refund.cents) and @total <= @charge
+  claim every id: SegmentId {
+    @refunded.has(id) == any refund in @refunds { refund.segments.has(id) }
+  }
   // No two refunds share a segment.
   claim every j in 0..@refunds.size {
     every i in 0..j {
@@ -41,7 +45,7 @@ pub fn Account.new() -> Account {
 pub fn Account.has_refunded(self, id: SegmentId) -> Bool {
   claim result == any refund in @refunds { refund.segments.has(id) }
 
-  @refunds.any(refund => refund.segments.has(id))
+  @refunded.has(id)
 }
 
 // The refund that upholding the appeal would bring: what its segments are worth, apart from those
@@ -109,6 +113,7 @@ pub fn Account.grant(edit self, appeal: Appeal) -> Refund? {
   refund = Refund { appeal: appeal.id, trip: appeal.trip, segments, cents }
   @charge = appeal.trip_charge
   @total += cents
+  @refunded.add_all(refund.segments)
   @refunds.push(refund)
   refund
 }
@@ -129,6 +134,7 @@ pub fn Account.restore(edit self, take refund: Refund, trip_charge: Cents) -> Bo
 
   @charge = charge
   @total += refund.cents
+  @refunded.add_all(refund.segments)
   @refunds.push(refund)
   true
 }

@@ -63,6 +63,17 @@ pub proof fn every_book_keeps_rules(book: Book) {
   cases = book.cases.values()
   prove hold_refunds(book.accounts, cases)
   prove have_distinct_ids(cases)
+  prove every j in 0..cases.size {
+    every i in 0..j {
+      every id: SegmentId {
+        not (cases[i].refunds_segment(cases[j].appeal.trip, id)
+          and cases[j].refunds_segment(cases[j].appeal.trip, id))
+      }
+    }
+  } by {
+    no_segment_is_refunded_twice(book, cases[i].appeal.id, cases[j].appeal.id, id)
+  }
+
   prove share_no_segment(cases)
   prove are_within_charges(cases)
   prove every case in cases { is_justified(case, cases) } by {

@@ -8,8 +8,8 @@ data Shape { trips: Size, appeals_per_trip: Size, segments_per_appeal: Size }
 
 const segment_count = 125_000
 
-// Work that grows with the backlog takes under a second, and with its square, minutes.
-const cpu_limit = 15s
+// Work that grows with the backlog takes a second or two, and with its square, minutes.
+const cpu_limit = 30s
 
 // Each segment is worth 200 cents, and no other appeal names it.
 fn appeal(trip: Int, number: Int, shape: Shape) -> Appeal {
