@@ -6,6 +6,7 @@ import net
 import runs
 import sim
 import system { FakeDisk }
+import tasks
 
 // Pays once for each appeal, as the port asks of its provider.
 shared type FakeBank { paid: Map<AppealId, Refund> = Map() }
@@ -35,7 +36,9 @@ with Payments = FakeBank {},
   Fs, Disk, FileInfo, FileControl = FakeDisk.new()
 
 fn check_images(appeal: Appeal) -> Verdict {
-  if Images.show_a_car(appeal.id) { :upheld } else { :rejected }
+  is_car = Images.show_a_car(appeal.id)
+  _ = tasks.sleep(1s)
+  if is_car { :upheld } else { :rejected }
 }
 
 // Every appeal is for the same segment, which is worth 253 cents.
@@ -78,4 +81,15 @@ test "whatever crashes, a back office that saves before it posts refunds a segme
   // The driver appeals again, in case both decisions were lost.
   paid = run_back_office(["1", "2", "3"])
   expect paid.map(refund => refund.cents) == [253] and Payments.paid.values() == paid
+}
+
+test "a shutdown during a decision doesn't have it run again" {
+  _ = tasks.limit_waits(1.5s, () => run_back_office(["1"])) catch _ {}
+  _ = run_back_office(["1"])
+  expect Images.show_a_car.calls.size == 1
+}
+
+test "a payment that fails is sent again" {
+  Payments.post.answer_next(:failed)
+  expect run_back_office(["1"]).map(refund => refund.cents) == [253]
 }
