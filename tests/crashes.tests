@@ -93,3 +93,21 @@ test "a payment that fails is sent again" {
   Payments.post.answer_next(:failed)
   expect run_back_office(["1"]).map(refund => refund.cents) == [253]
 }
+
+type RunMs = Int where 0 <= it <= 5_000
+type FailureCount = Int where 0 <= it <= 3
+
+test "without a crash, each decision runs once and each refund is confirmed once" (
+  shutdowns: List<RunMs>,
+  failures: FailureCount,
+) {
+  ids = [AppealId("1"), "2", "3"]
+  for _ in 0..failures { Payments.post.answer_next(:failed) }
+  for ms in shutdowns {
+    _ = tasks.limit_waits(1ms * ms, () => run_back_office(ids)) catch _ {}
+  }
+
+  expect run_back_office(ids).map(refund => refund.cents) == [253]
+  expect Images.show_a_car.calls.map(call => call.args.id) == ids
+  expect Payments.post.calls.count(call => call.result == :posted) == 1
+}
