@@ -17,6 +17,7 @@ in a file, so its limits need `may edit desk.bytes`.
 import io
 import net
 import runs
+import tasks
 import tolls/appeals { Appeal, Class, Desk, Payments, Rate, Refund, Segment, Verdict }
 
 type Bank {}
@@ -37,6 +38,9 @@ fn open_desk(window: appeals.Window) -> Desk {
   Desk.resume(saved, window, check_images)
 }
 
+// A canceled task can only save in a cleanup, and a decision that isn't saved runs again.
+fn store(desk: Desk) { as_cleanup(() => io.save("desk.bytes", desk.save())) }
+
 fn handle_appeals() {
   rates = Map.of_pairs([(Class("truck"), Rate(150)), (Class("car"), Rate(49))])
   bridge = Segment { id: "bridge", distance: 2.5, charged_as: "truck", rates }
@@ -46,13 +50,14 @@ fn handle_appeals() {
   _ = desk.file(appeal, check_images) catch refusal { Console.print("refused: {refusal}") }
 
   loop {
-    io.save("desk.bytes", desk.save())  // Save each decision before its money moves.
-    _ = desk.post_refunds(refund => Payments.post("pay.example", refund))
-    if not desk.wait_until_due() { break }
+    store(desk)  // Save each decision before its money moves,
+    still_owed = desk.post_refunds(refund => Payments.post("pay.example", refund))
+    store(desk)  // and each payment before the wait.
+
+    has_work = if still_owed > 0 { tasks.sleep(1m) is :woke } else { desk.wait_until_due() }
+    if not has_work { break }
     while desk.decide_next() is not none {}
   }
-
-  io.save("desk.bytes", desk.save())
 }
 
 fn main() {

@@ -1,4 +1,4 @@
-// Runs README.md's back office through crashes, disk failures and lost payments.
+// Runs README.md's back office through crashes, shutdowns, disk failures and lost payments.
 
 import appeals { Appeal, AppealId, Class, Desk, Payments, Rate, Refund, Segment, Verdict }
 import io
@@ -53,6 +53,8 @@ fn open_desk() -> Desk {
   Desk.resume(saved, 1s, check_images) catch _ { panic("a save was refused") }
 }
 
+fn store(desk: Desk) { as_cleanup(() => io.save("desk.bytes", desk.save())) }
+
 // Returns the refunds that the desk counts as paid.
 fn run_back_office(ids: [AppealId]) -> List<Refund> {
   runs.keeping(() => {
@@ -62,13 +64,15 @@ fn run_back_office(ids: [AppealId]) -> List<Refund> {
     }
 
     loop {
-      io.save("desk.bytes", desk.save())
-      _ = desk.post_refunds(refund => Payments.post("pay.example", refund))
-      if not desk.wait_until_due() { break }
+      store(desk)
+      still_owed = desk.post_refunds(refund => Payments.post("pay.example", refund))
+      store(desk)
+
+      has_work = if still_owed > 0 { tasks.sleep(1m) is :woke } else { desk.wait_until_due() }
+      if not has_work { break }
       while desk.decide_next() is not none {}
     }
 
-    io.save("desk.bytes", desk.save())
     ids.filter_map(id => if desk.status(id) is some(:paid(refund)) { refund } else { none })
   })
 }
