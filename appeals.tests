@@ -111,6 +111,39 @@ test "a canceled task leaves the appeals waiting" {
   })
 }
 
+fn check_slowly() -> Verdict {
+  if tasks.sleep(20s) is :woke { :upheld } else { :inconclusive }
+}
+
+test "a cancel reaches a decision that is running, unless that's uncanceled" {
+  runs.keeping(() => {
+    var desk = Desk.new(0s)
+    _ = desk.file(car_appeal("plain", [segment("a", 10)]), _ => check_slowly())
+    _ = desk.file(car_appeal("shielded", [segment("a", 10)]), _ => {
+      tasks.uncanceled(1m, () => check_slowly())
+    })
+
+    for _ in 0..2 { _ = tasks.limit_waits(1s, () => desk.decide_next()) }
+    expect desk.status("plain") == :closed(:inconclusive)
+    expect desk.status("shielded") is some(:owed(_))
+  })
+}
+
+fn check_and_panic() -> Verdict { panic("the image is damaged") }
+
+test "a decision that is isolated can panic without holding up the others" {
+  sim.allow_panics(1)
+  runs.keeping(() => {
+    var desk = Desk.new(0s)
+    _ = desk.file(car_appeal("1", [segment("a", 10)]), _ => {
+      tasks.isolated(() => check_and_panic()) catch _ { :inconclusive }
+    })
+
+    expect desk.decide_next() == "1" and desk.status("1") == :closed(:inconclusive)
+    desk.uphold("2")
+  })
+}
+
 test "a wait that runs out of time doesn't say that a window has ended" {
   runs.keeping(() => {
     var desk = Desk.new(1h)
