@@ -86,19 +86,20 @@ handles three overlapping appeals for one trip. NOTES.md has the rules, and the 
   cut so that the trip's refunds together don't exceed the charge that the appeal names.
 - An appeal is accepted exactly when its id is new and it has segments, all different, that can be
   priced. It's then never lost or altered.
-- A decision runs only for a waiting appeal whose window has ended, by the wall clock. That appeal
-  never waits again, and its outcome never changes, except that an owed refund becomes paid.
+- A stored decision is run only by `decide_next`, and only for a waiting appeal whose window has
+  ended, by the wall clock. That appeal never waits again, and its outcome never changes, except
+  that an owed refund becomes paid.
 - `decide_next` decides an appeal whenever one is due, unless its task is canceled. It takes the one
   whose window ended first, and of those that tie, the one that was filed first.
 - `next_due` is the end of the earliest waiting appeal's window, and is none only if nothing waits.
   `wait_until_due` returns true only once that moment has come. While an appeal waits, it returns
   false only if its task is canceled or its sleep is cut short.
 - Only an owed refund is sent, and it counts as paid exactly when the answer is `:posted`.
-  `post_refunds` sends each owed refund once, unless it's canceled, and returns exactly how many are
-  still owed.
-- `resume` accepts whatever `save` wrote, and has the same appeals, windows and outcomes, in the same
-  order. This takes two Maps with the same entries in the same order to be the same.
-- `resume` refuses a save in which any one byte has changed.
+  `post_refunds` sends each owed refund once, unless its task is canceled, and returns exactly how
+  many are still owed.
+- `resume` accepts whatever `save` wrote, and has the same appeals, windows and outcomes, in the
+  same order. This takes two Maps with the same entries in the same order to be the same.
+- `resume` refuses what `save` wrote if any one byte of it has changed.
 
 These hold for every desk, whatever bytes it was resumed from:
 
@@ -112,24 +113,35 @@ These hold for every desk, whatever bytes it was resumed from:
 - The checksum is a CRC-32. It can miss damage to several bytes, about once in four billion times,
   and anyone who edits a save on purpose can work out a new one.
 - A save from before there was a checksum is held only to the three rules above, and to the rules of
-  filing. They can't show that a waiting appeal's rates or window have changed, or how a charge was
-  shared among the refunds that it cut. Saving the desk again gives it a checksum.
+  filing. They can't show that a waiting appeal's id, trip, segments, charge or window have changed,
+  whether a refund was paid, or how a charge was shared among the refunds that it cut. Saving the
+  desk again gives it a checksum.
 - The proofs are about one desk and one save. That no money moves twice across a crash also rests on
   what's up to you, below.
 
 ## What's only tested
 
-- That an appeal gets the decision that was stored with it.
+- That an appeal gets the decision that was stored with it, and that `file` and `resume` only store
+  the one that they're given.
 - The one-line helpers that call your decision and your `send`, whose calls the proofs count, and
-  those that look up an appeal or ask whether the task is canceled.
+  that your `send` is called in no other way.
+- The helpers that look up an appeal or ask whether the task is canceled.
 - That `wait_until_due` sleeps no longer than it has to.
 - That a save which is cut short is refused, and that one with no checksum still resumes.
-- That a back office like the one above refunds a segment once, through crashes and lost payments.
+- That a back office like the one above refunds a segment once, through crashes and lost payments,
+  and runs no decision twice because of a shutdown.
 
-The tests also compare a desk with a plain model, and run 200,000 appeals.
+The tests also compare a desk with a plain model, run 200,000 appeals, and time backlogs of ten
+shapes.
 
 ## What's up to you
 
-- **Pay once for each `refund.appeal`.** If an answer is lost, the same refund is sent again.
+- **Pay once for each `refund.appeal`.** If an answer is lost, the same refund is sent again,
+  however much later, so the key mustn't expire.
 - **Save before you post, and resume only the latest save, in one desk.** A desk knows only what was
   saved, so a decision that a crash kept from being saved runs again after the restart.
+- **Guard a decision's one try.** A cancel or a deadline reaches a decision that is running, and
+  whatever it returns then is final, so run its work in `tasks.uncanceled`. If it may panic, use
+  `tasks.isolated`, or the same appeal will end the program after every restart.
+- **Put a time limit on each send, and not on `post_refunds`.** Each call tries much the same order,
+  so a refund that always hangs could use up the time of those behind it.
