@@ -136,6 +136,9 @@ shapes.
 
 ## What's up to you
 
+- **Fill in each appeal from your own records, and never from the driver's form.** Its segments,
+  rates and trip charge are trusted. Name every segment that was misread, since leaving out one on
+  which the claimed class costs more raises the refund.
 - **Pay once for each `refund.appeal`.** If an answer is lost, the same refund is sent again,
   however much later, so the key mustn't expire.
 - **Save before you post, and resume only the latest save, in one desk.** A desk knows only what was
