@@ -111,8 +111,8 @@ test "a canceled task leaves the appeals waiting" {
   })
 }
 
-fn check_slowly() -> Verdict {
-  if tasks.sleep(20s) is :woke { :upheld } else { :inconclusive }
+fn check_slowly(time: Duration = 20s) -> Verdict {
+  if tasks.sleep(time) is :woke { :upheld } else { :inconclusive }
 }
 
 test "a cancel reaches a decision that is running, unless that's uncanceled" {
@@ -141,6 +141,64 @@ test "a decision that is isolated can panic without holding up the others" {
 
     expect desk.decide_next() == "1" and desk.status("1") == :closed(:inconclusive)
     desk.uphold("2")
+  })
+}
+
+// It's worth 253 cents, on a trip of its own unless one is given.
+fn toll_appeal(id: AppealId, trip: TripId? = none) -> Appeal {
+  bridge = segment("bridge", 2.5, truck: 150, car: 49)
+  car_appeal(id, [bridge], trip: trip else TripId(Text(id)), trip_charge: 375)
+}
+
+fn Desk.owes(self, id: AppealId) -> Cents? {
+  if @status(id) is some(:owed(refund)) { refund.cents } else { none }
+}
+
+test "a decision that panics closes its own appeal for good, and holds up no other" {
+  sim.allow_panics(1)
+  runs.keeping(() => {
+    var desk = Desk.new(0s)
+    _ = desk.file(toll_appeal("A"), _ => check_and_panic())
+    _ = desk.file(toll_appeal("B"), _ => :upheld)
+    expect desk.decide_next() == "A" and desk.decide_next() == "B" and desk.decide_next() is none
+    expect desk.status("A") == :closed(:inconclusive) and desk.owes("B") == 253
+
+    desk = Desk.resume(desk.save(), 0s, check_images)
+    expect desk.decide_next() is none and Images.check never called
+    expect desk.status("A") == :closed(:inconclusive) and desk.owes("B") == 253
+  })
+}
+
+test "a resumed desk's decision serves the other appeals after a panic, which uses up no segment" {
+  sim.allow_panics(1)
+  for _ in 0..3 { Images.check.answer_next(:ok(:upheld)) }
+  runs.keeping(() => {
+    var desk = Desk.new(0s)
+    ids = [AppealId("A"), "B", "C"]
+    for id in ids { _ = desk.file(toll_appeal(id), _ => :rejected) }
+    desk = Desk.resume(desk.save(), 0s, filed => {
+      verdict = check_images(filed)
+      if filed.id == "B" { check_and_panic() } else { verdict }
+    })
+
+    for id in ids { expect desk.decide_next() == id }
+    expect desk.decide_next() is none and Images.check.calls.size == 3
+    expect desk.owes("A") == 253 and desk.owes("C") == 253
+    expect desk.status("B") == :closed(:inconclusive)
+
+    _ = desk.file(toll_appeal("D", trip: "B"), _ => :upheld)
+    expect desk.decide_next() == "D" and desk.owes("D") == 253
+  })
+}
+
+test "a decision may take hours, even after a cancel if it shields itself" {
+  runs.keeping(() => {
+    var desk = Desk.new(0s)
+    _ = desk.file(toll_appeal("plain"), _ => check_slowly(2h))
+    _ = desk.file(toll_appeal("shielded"), _ => tasks.uncanceled(3h, () => check_slowly(2h)))
+    expect desk.decide_next() == "plain" and desk.owes("plain") == 253
+    expect tasks.limit_waits(1s, () => desk.decide_next()) == "shielded"
+    expect desk.owes("shielded") == 253
   })
 }
 
