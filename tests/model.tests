@@ -5,6 +5,7 @@ import appeals {
 }
 import clock
 import runs
+import sim
 import tasks
 
 // There are few of each, so that appeals often overlap. On `ferry`, a car costs more than a truck.
@@ -19,12 +20,16 @@ table Trip   | charge: Int {
   discounted | 620
 }
 
+// How an inconclusive decision ends. It isn't drawn as a verdict, so that a third are still upheld.
+type Trouble = returns | panics | indexes_out_of_range | panics_in_a_task
+
 data Filing {
   trip: Trip,
   is_charge_corrected: Bool,
   roads: Set<Road>,
   is_van: Bool,
   verdict: Verdict,
+  trouble: Trouble,
 }
 
 fn Filing.charge(self) -> Int {
@@ -106,26 +111,43 @@ fn appeal_for(at: Int, filing: Filing) -> Appeal {
 fn id_at(at: Int) -> AppealId { AppealId("{at}") }
 
 port Images {
-  keep(id: AppealId, verdict: Verdict)
-  check(id: AppealId) -> Verdict
+  keep(id: AppealId, filing: Filing)
+  check(id: AppealId) -> Filing
 }
 
-shared type FakeImages { unchecked: Map<AppealId, Verdict> = Map() }
+shared type FakeImages { unchecked: Map<AppealId, Filing> = Map() }
 
 FakeImages is Images {
-  fn keep(edit self, id: AppealId, verdict: Verdict) { @unchecked[id] = verdict }
+  fn keep(edit self, id: AppealId, filing: Filing) { @unchecked[id] = filing }
 
-  fn check(edit self, id: AppealId) -> Verdict {
+  fn check(edit self, id: AppealId) -> Filing {
     @unchecked.swap_remove(id) else panic("a decision ran twice")
   }
 }
 
-fn check_images(appeal: Appeal) -> Verdict { Images.check(appeal.id) }
+fn check_images(appeal: Appeal) -> Verdict {
+  filing = Images.check(appeal.id)
+  if filing.verdict is not :inconclusive { return filing.verdict }
+
+  match filing.trouble {
+    :returns => :inconclusive
+    :panics => panic("the image is damaged")
+    :indexes_out_of_range => Verdict.all[appeal.trip_charge]
+    :panics_in_a_task => {
+      tasks.each_index(1, _ => panic("the image is damaged"))
+      :upheld
+    }
+  }
+}
 
 with Clock = clock.FakeClock.new()
 
 fn compare(steps: [Step]) {
   var desk = Desk.new(2h), entries = List<Entry>(), hour = 0, window = 2, posted = 0
+  sim.allow_panics(steps.count(step => {
+    step is :file(filing) and filing.verdict is :inconclusive and filing.trouble is not :returns
+  }))
+
   start = Clock.now()
   for step in steps {
     match step {
@@ -133,7 +155,7 @@ fn compare(steps: [Step]) {
         expect desk.file(appeal_for(entries.size, filing), check_images) fails :no_segments
       }
       :file(filing) => {
-        Images.keep(id_at(entries.size), filing.verdict)
+        Images.keep(id_at(entries.size), filing)
         _ = desk.file(appeal_for(entries.size, filing), check_images)
         entries.push(Entry { filing, due_at_hour: hour + window })
       }
@@ -182,6 +204,8 @@ fn compare(steps: [Step]) {
     for at, entry in entries {
       status = desk.status(id_at(at)) else panic("an appeal was lost")
       expect (status is :waiting) == not entry.is_decided
+      expect (status is :closed(:inconclusive))
+        == (entry.is_decided and entry.filing.verdict is :inconclusive)
       expect (status is :paid(_)) == entry.is_paid
       expect (status.refund()?.cents else 0) == entry.cents
     }
