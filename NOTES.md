@@ -1,7 +1,13 @@
 # Notes
 
 ## Open questions for the owner
-None.
+- **Is it enough that a decision keeps its time if it shields itself in one call?** Containing a
+  panic puts the decision under one of the runtime's rules, which a package can't lift. From 5 s
+  after a cancel, it's stopped once it has tried to wait, or called `tasks.uncanceled`, 1,000 more
+  times. What's inside one `tasks.uncanceled` doesn't count, however long it takes.
+- **Should the package log each appeal whose decision panics?** The runtime's report has the message
+  and the line but not the appeal, and past 20 in a second it only counts them. A line of the
+  package's own would have every back office add `Log` to its grant, so there's none.
 
 ## Rules that must always hold
 1. I get back the class rate difference times the distance, with each segment rounded to the cent
@@ -12,6 +18,7 @@ None.
 5. My appeal is decided at most once, and its outcome never changes.
 6. No segment of a trip is refunded by two appeals.
 7. A refund that I'm owed is neither forgotten nor paid twice.
+8. Whatever another appeal's decision does, short of never returning, mine is still decided.
 
 ## Other rules
 - "Never below zero" is about a refund's sum, so a segment on which the claimed class costs more
@@ -20,6 +27,10 @@ None.
 - An appeal's segments, rates and trip charge are trusted. Only the segments that it names count.
 - Appeals may overlap. The first to be refunded takes the shared segments, and a later one gets only
   the rest. A refund that was cut by the trip's charge still uses up all of its segments.
+- A decision that panics has had its one try, and its appeal is inconclusive. So is one that the
+  runtime stops for another reason, such as running out of memory.
+- The package sets no time limit on a decision. A cancel or a deadline reaches it, unless it's
+  shielded, and what it returns then is final.
 - An appeal that is rejected, is inconclusive or comes to nothing is closed, and uses up no segment.
   The driver can appeal again, under a new id.
 - Each appeal is judged by the rates and the trip charge that were filed with it, even if an earlier

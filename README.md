@@ -123,6 +123,7 @@ These hold for every desk, whatever bytes it was resumed from:
 
 - That an appeal gets the decision that was stored with it, and that `file` and `resume` only store
   the one that they're given.
+- That a decision which panics counts as inconclusive, and ends nothing else.
 - The one-line helpers that call your decision and your `send`, whose calls the proofs count, and
   that your `send` is called in no other way.
 - The helpers that look up an appeal or ask whether the task is canceled.
@@ -144,7 +145,10 @@ shapes.
 - **Save before you post, and resume only the latest save, in one desk.** A desk knows only what was
   saved, so a decision that a crash kept from being saved runs again after the restart.
 - **Guard a decision's one try.** A cancel or a deadline reaches a decision that is running, and
-  whatever it returns then is final, so run its work in `tasks.uncanceled`. If it may panic, use
-  `tasks.isolated`, or the same appeal will end the program after every restart.
+  whatever it returns then is final, so run its work in one call of `tasks.uncanceled`.
+- **Read standard error.** A decision that panics closes its appeal as inconclusive, and the runtime
+  reports the panic there. Past 20 in a second, it only counts them in its next report.
+- **Keep work that may panic out of a shared value's `edit` methods, and out of `atomic`.** Nothing
+  can contain a panic there, so it's a real crash even in a decision.
 - **Put a time limit on each send, and not on `post_refunds`.** Each call tries much the same order,
   so a refund that always hangs could use up the time of those behind it.

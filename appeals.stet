@@ -33,7 +33,7 @@ pub type TripId = appeal.TripId
 pub type Verdict = book.Verdict
 
 // Checks an appeal's roadside images. It may use ports and wait. It gets only one try, so it should
-// return `:inconclusive` if it can't reach the images.
+// return `:inconclusive` if it can't reach the images. A panic counts as `:inconclusive` too.
 pub type Decision = decision.Decision
 
 // How long an appeal waits between being filed and being decided.

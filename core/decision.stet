@@ -1,5 +1,6 @@
 // The back office's check of the roadside images, kept until an appeal's window has ended.
 
+import tasks
 import ./appeal { Appeal }
 import ./book { Verdict }
 
@@ -11,4 +12,8 @@ pub unique type StoredDecision { decision: Decision }
 
 pub fn StoredDecision.of(take decision: Decision) -> StoredDecision { StoredDecision { decision } }
 
-pub fn StoredDecision.run(self, appeal: Appeal) -> Verdict { @decision(appeal) }
+// A panic ends only the decision, and the runtime reports it on standard error. Don't add
+// `tasks.uncanceled` here: in a package, it cuts a decision's own shield to 5 s past a cancel.
+pub fn StoredDecision.run(self, appeal: Appeal) -> Verdict {
+  tasks.isolated(() => @decision(appeal)) catch tasks.StopReport(_) { :inconclusive }
+}
