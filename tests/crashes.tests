@@ -1,10 +1,11 @@
 // Runs README.md's back office through crashes, shutdowns, disk failures and lost payments.
 
-import appeals { Appeal, AppealId, Class, Desk, Payments, Rate, Refund, Segment, Verdict }
+import appeals { Appeal, AppealId, Class, Desk, Payments, Rate, Refund, Segment, TripId, Verdict }
 import io
 import net
 import runs
 import sim
+import sockets
 import system { FakeDisk }
 import tasks
 
@@ -21,23 +22,26 @@ FakeBank is Payments {
 
 port Images {
   show_a_car(id: AppealId) -> Bool
+  time_needed(id: AppealId) -> Duration
 }
 
 // Only upholds an appeal the first time, so a decision that is lost in a crash comes out
 // differently.
-shared type FakeImages { seen: Set<AppealId> = Set() }
+shared type FakeImages { seen: Set<AppealId> = Set(), times: Map<AppealId, Duration> = Map() }
 
 FakeImages is Images {
   fn show_a_car(edit self, id: AppealId) -> Bool { @seen.add(id) }
+  fn time_needed(self, id: AppealId) -> Duration { @times.get(id) else 1s }
 }
 
 with Payments = FakeBank {},
   Images = FakeImages {},
+  Signals = sockets.FakeSignals.new(),
   Fs, Disk, FileInfo, FileControl = FakeDisk.new()
 
 fn check_images(appeal: Appeal) -> Verdict {
   is_car = Images.show_a_car(appeal.id)
-  _ = tasks.sleep(1s)
+  if tasks.sleep(Images.time_needed(appeal.id)) is not :woke { return :inconclusive }
   if is_car { :upheld } else { :rejected }
 }
 
@@ -114,4 +118,54 @@ test "without a crash, each decision runs once and each refund is confirmed once
   expect run_back_office(ids).map(refund => refund.cents) == [253]
   expect Images.show_a_car.calls.map(call => call.args.id) == ids
   expect Payments.post.calls.count(call => call.result == :posted) == 1
+}
+
+// Saves appeals that are each for a trip of their own.
+fn save_appeals(ids: [AppealId], window: appeals.Window = 0s) {
+  runs.keeping(() => {
+    var desk = Desk.new(window)
+    for id in ids {
+      appeal = Appeal { ..bridge_appeal(id), trip: TripId(Text(id)), trip_charge: 375 }
+      _ = desk.file(appeal, check_images)
+    }
+
+    store(desk)
+  })
+}
+
+fn saved_case(id: AppealId) -> appeals.Case {
+  runs.keeping(() => {
+    desk = open_desk()
+    copy (desk.case(id) else panic("an appeal was lost"))
+  })
+}
+
+test "SIGTERM waits for the decision that is running, and starts no other" {
+  ids = [AppealId("A"), "B"]
+  save_appeals(ids)
+  for id in ids { Images.times[id] = 20s }
+
+  start = Clock.now()
+  Signals.after(1s, :term)
+  _ = run_back_office(ids)
+  expect 20s <= Clock.now() - start < 21s
+  expect saved_case("A").status is :owed(Refund { cents: 253, .. })
+  expect saved_case("B").status is :waiting
+
+  expect run_back_office(ids).map(refund => refund.cents) == [253, 253]
+  expect Images.show_a_car.calls.map(call => call.args.id) == ids
+  expect Payments.post.calls.count(call => call.result == :posted) == 2
+}
+
+test "SIGTERM ends a back office at once if it's only waiting" {
+  save_appeals(["A"], window: 24h)
+  before = saved_case("A")
+
+  start = Clock.now()
+  Signals.after(1m, :term)
+  _ = run_back_office([])
+  expect Clock.now() - start < 1m + 1s
+  expect saved_case("A") == before and before.status is :waiting
+
+  expect run_back_office(["A"]).size == 1 and 0s <= Clock.now() - before.review_ends < 2s
 }
