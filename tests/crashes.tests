@@ -169,3 +169,59 @@ test "SIGTERM ends a back office at once if it's only waiting" {
 
   expect run_back_office(["A"]).size == 1 and 0s <= Clock.now() - before.review_ends < 2s
 }
+
+type CheckSeconds = Int where 0 <= it <= 90
+type RunSeconds = Int where 0 <= it <= 100
+type Stop = term | interrupt | cancel
+
+fn run_until(stop: Stop, after: Duration) {
+  match stop {
+    :term => Signals.after(after, :term)
+    :interrupt => Signals.after(after, :int)
+    :cancel => {
+      _ = tasks.limit_waits(after, () => run_back_office([]))
+      return
+    }
+  }
+
+  _ = run_back_office([])
+  Signals.timed.clear()  // It may have run out of work first.
+}
+
+// The fractions of a second keep a shutdown, the end of a check and its deadline from tying.
+test "whenever shutdowns come, each decision gets its minute once, and nothing else delays them" (
+  checks: List<CheckSeconds>,
+  shutdowns: List<(Stop, RunSeconds)>,
+) {
+  sim.set_max_delay(0ms)
+  ids = List.filled_by(checks.size, at => AppealId("{at}"))
+  times = checks.map(seconds => 1s * seconds + 500ms)
+  save_appeals(ids)
+  for at, id in ids { Images.times[id] = times[at] }
+
+  var decided = 0
+  for (stop, seconds) in shutdowns {
+    after = 1s * seconds + 250ms
+    var busy_for = 0s
+    while decided < ids.size and busy_for < after {
+      busy_for += min(times[decided], 1m)
+      decided += 1
+    }
+
+    start = Clock.now()
+    run_until(stop, after)
+    expect Clock.now() - start == busy_for
+    for at, id in ids {
+      expect (saved_case(id).status is :waiting) == (at >= decided)
+    }
+  }
+
+  _ = run_back_office([])
+  expect Images.show_a_car.calls.map(call => call.args.id) == ids
+  for at, id in ids {
+    status = saved_case(id).status
+    if times[at] < 1m { expect status is :paid(_) } else { expect status is :closed(:inconclusive) }
+  }
+
+  expect Payments.post.calls.count(call => call.result == :posted) == times.count(time => time < 1m)
+}
