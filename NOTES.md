@@ -19,6 +19,7 @@
 6. No segment of a trip is refunded by two appeals.
 7. A refund that I'm owed is neither forgotten nor paid twice.
 8. Whatever another appeal's decision does, short of never returning, mine is still decided.
+9. No panic or orderly shutdown makes a decision run twice.
 
 ## Other rules
 - "Never below zero" is about a refund's sum, so a segment on which the claimed class costs more
@@ -31,6 +32,9 @@
   runtime stops for another reason, such as running out of memory.
 - The package sets no time limit on a decision. A cancel or a deadline reaches it, unless it's
   shielded, and what it returns then is final.
+- On SIGTERM, an interrupt or a cancel, README.md's back office lets the running decision finish,
+  starts no other, saves and ends. Each decision has a minute in all, shutdown or not. A refund that
+  is still owed is paid after the restart.
 - An appeal that is rejected, is inconclusive or comes to nothing is closed, and uses up no segment.
   The driver can appeal again, under a new id.
 - Each appeal is judged by the rates and the trip charge that were filed with it, even if an earlier

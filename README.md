@@ -17,6 +17,7 @@ in a file, so its limits need `may edit desk.bytes`.
 import io
 import net
 import runs
+import sockets
 import tasks
 import tolls/appeals { Appeal, Class, Desk, Payments, Rate, Refund, Segment, Verdict }
 
@@ -38,8 +39,16 @@ fn open_desk(window: appeals.Window) -> Desk {
   Desk.resume(saved, window, check_images)
 }
 
-// A canceled task can only save in a cleanup, and a decision that isn't saved runs again.
-fn store(desk: Desk) { as_cleanup(() => io.save("desk.bytes", desk.save())) }
+// A decision that isn't saved runs again, and `as_cleanup` only works until 5 s after a shutdown.
+fn store(desk: Desk) { tasks.uncanceled(forever, () => io.save("desk.bytes", desk.save())) }
+
+// A shutdown waits for the decision that is running, which has a minute in all. No other starts,
+// since the sleep notices a signal. A sleep of 0s can miss one, and so can `tasks.yield_now`.
+fn decide_due(edit desk: Desk) {
+  while tasks.sleep(1us) is :woke {
+    if tasks.uncanceled(1m, () => desk.decide_next()) is none { break }
+  }
+}
 
 fn handle_appeals() {
   rates = Map.of_pairs([(Class("truck"), Rate(150)), (Class("car"), Rate(49))])
@@ -56,13 +65,16 @@ fn handle_appeals() {
 
     has_work = if still_owed > 0 { tasks.sleep(1m) is :woke } else { desk.wait_until_due() }
     if not has_work { break }
-    while desk.decide_next() is not none {}
+    decide_due(edit desk)
   }
 }
 
 fn main() {
-  // A desk stores functions, so it lives inside this scope. Their providers go outside it.
-  with Payments = Bank {} { runs.keeping(() => handle_appeals()) }
+  // A signal cancels the work. A shorter grace period could end the program before it has saved.
+  _ = sockets.until_signal([:term, :int], grace: forever, () => {
+    // A desk stores functions, so it lives inside this scope. Their providers go outside it.
+    with Payments = Bank {} { runs.keeping(() => handle_appeals()) }
+  })
 }
 ```
 
@@ -130,7 +142,8 @@ These hold for every desk, whatever bytes it was resumed from:
 - That `wait_until_due` sleeps no longer than it has to.
 - That a save which is cut short is refused, and that one with no checksum still resumes.
 - That a back office like the one above refunds a segment once, through crashes and lost payments,
-  and runs no decision twice because of a shutdown.
+  and that a shutdown neither spoils a decision nor has it run twice. test/readme.sh builds the
+  program above, and sends it real signals.
 
 The tests also compare a desk with a plain model, run 200,000 appeals, and time backlogs of ten
 shapes.
@@ -144,8 +157,11 @@ shapes.
   however much later, so the key mustn't expire.
 - **Save before you post, and resume only the latest save, in one desk.** A desk knows only what was
   saved, so a decision that a crash kept from being saved runs again after the restart.
-- **Guard a decision's one try.** A cancel or a deadline reaches a decision that is running, and
-  whatever it returns then is final, so run its work in one call of `tasks.uncanceled`.
+- **Guard a decision's one try, as `decide_due` does.** The package sets no time limit. A cancel or
+  a deadline reaches a decision that is running, and whatever it returns then is final. A decision
+  may shield itself instead, with one call of `tasks.uncanceled` around all of its work.
+- **Give a shutdown over a minute.** SIGKILL, or a second Ctrl-C, is a crash. The minute only ends a
+  decision's waits, so one that computes for long has to check `tasks.yield_now`.
 - **Read standard error.** A decision that panics closes its appeal as inconclusive, and the runtime
   reports the panic there. Past 20 in a second, it only counts them in its next report.
 - **Keep work that may panic out of a shared value's `edit` methods, and out of `atomic`.** Nothing

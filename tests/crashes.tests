@@ -57,10 +57,18 @@ fn open_desk() -> Desk {
   Desk.resume(saved, 1s, check_images) catch _ { panic("a save was refused") }
 }
 
-fn store(desk: Desk) { as_cleanup(() => io.save("desk.bytes", desk.save())) }
+fn store(desk: Desk) {
+  tasks.uncanceled(forever, () => io.save("desk.bytes", desk.save()))
+}
+
+fn decide_due(edit desk: Desk) {
+  while tasks.sleep(1us) is :woke {
+    if tasks.uncanceled(1m, () => desk.decide_next()) is none { break }
+  }
+}
 
 // Returns the refunds that the desk counts as paid.
-fn run_back_office(ids: [AppealId]) -> List<Refund> {
+fn handle_appeals(ids: [AppealId]) -> List<Refund> {
   runs.keeping(() => {
     var desk = open_desk()
     for id in ids {
@@ -74,11 +82,15 @@ fn run_back_office(ids: [AppealId]) -> List<Refund> {
 
       has_work = if still_owed > 0 { tasks.sleep(1m) is :woke } else { desk.wait_until_due() }
       if not has_work { break }
-      while desk.decide_next() is not none {}
+      decide_due(edit desk)
     }
 
     ids.filter_map(id => if desk.status(id) is some(:paid(refund)) { refund } else { none })
   })
+}
+
+fn run_back_office(ids: [AppealId]) -> List<Refund> {
+  sockets.until_signal([:term, :int], grace: forever, () => handle_appeals(ids)).0
 }
 
 test "whatever crashes, a back office that saves before it posts refunds a segment once" {
@@ -173,6 +185,8 @@ test "SIGTERM ends a back office at once if it's only waiting" {
 type CheckSeconds = Int where 0 <= it <= 90
 type RunSeconds = Int where 0 <= it <= 100
 type Stop = term | interrupt | cancel
+type Checks = List<CheckSeconds> where it.size <= 12
+type Shutdowns = List<(Stop, RunSeconds)> where it.size <= 12
 
 fn run_until(stop: Stop, after: Duration) {
   match stop {
@@ -190,8 +204,8 @@ fn run_until(stop: Stop, after: Duration) {
 
 // The fractions of a second keep a shutdown, the end of a check and its deadline from tying.
 test "whenever shutdowns come, each decision gets its minute once, and nothing else delays them" (
-  checks: List<CheckSeconds>,
-  shutdowns: List<(Stop, RunSeconds)>,
+  checks: Checks,
+  shutdowns: Shutdowns,
 ) {
   sim.set_max_delay(0ms)
   ids = List.filled_by(checks.size, at => AppealId("{at}"))
@@ -210,7 +224,7 @@ test "whenever shutdowns come, each decision gets its minute once, and nothing e
 
     start = Clock.now()
     run_until(stop, after)
-    expect Clock.now() - start == busy_for
+    expect busy_for <= Clock.now() - start <= busy_for + 1ms * (ids.size + 1)  // Its short sleeps.
     for at, id in ids {
       expect (saved_case(id).status is :waiting) == (at >= decided)
     }
