@@ -286,6 +286,57 @@ test "a canceled task stops posting" {
   })
 }
 
+fn Desk.uphold_tolls(edit self, ids: [AppealId]) {
+  for id in ids {
+    _ = @file(toll_appeal(id), _ => :upheld)
+    expect @decide_next() == id
+  }
+}
+
+// Posts under a deadline, and returns the refunds that were sent and how many are still owed.
+fn Desk.post_in_time(
+  edit self,
+  fails_at_once: AppealId? = none,
+  hangs: AppealId? = none,
+) -> (List<AppealId>, Size) {
+  var sent = List<AppealId>()
+  still_owed = tasks.limit_waits(10s, () => @post_refunds(refund => {
+    sent.push(refund.appeal)
+    if refund.appeal == fails_at_once { return :failed }
+    if refund.appeal == hangs and tasks.sleep(forever) is :timed_out { return :timed_out }
+    Payments.post("pay.example", refund)
+  }))
+
+  (sent, still_owed)
+}
+
+test "a refund that always hangs doesn't keep the others unpaid" {
+  runs.keeping(() => {
+    var desk = Desk.new(0s)
+    desk.uphold_tolls(["A", "B", "C"])
+    expect desk.post_in_time(hangs: "A") == (["A"], 3)
+    expect desk.post_in_time(hangs: "A") == (["B", "C", "A"], 1)
+    expect desk.status("B") is some(:paid(_)) and desk.status("C") is some(:paid(_))
+    expect desk.owes("A") == 253
+  })
+}
+
+test "a refund that wasn't reached keeps its place, until a restart goes by the order of filing" {
+  runs.keeping(() => {
+    var desk = Desk.new(0s)
+    desk.uphold_tolls(["A", "B", "C"])
+    expect desk.post_in_time(fails_at_once: "A", hangs: "B") == (["A", "B"], 3)
+    desk.uphold_tolls(["D"])
+
+    if each(false, true) {
+      desk = Desk.resume(desk.save(), 0s, check_images)
+      expect desk.post_in_time() == (["A", "B", "C", "D"], 0)
+    } else {
+      expect desk.post_in_time() == (["C", "A", "B", "D"], 0)
+    }
+  })
+}
+
 test "whatever happens to the payments, each refund is paid in the end" {
   runs.keeping(() => {
     var desk = Desk.new(0s)
