@@ -38,13 +38,17 @@ fn Filing.charge(self) -> Int {
 
 type WindowHours = Int where 0 <= it <= 3
 
+// The last two use up the deadline of their call.
+type Send = works | fails_at_once | times_out | is_canceled | hangs | works_too_late
+
 // A clock that is set back, or a shorter window, has appeals decided out of the order of filing.
 type Step =
   | file(Filing)
   | wait_an_hour
   | set_clock_back
   | decide
-  | post(is_up: Bool)
+  | post(first_sends: List<Send>, is_up: Bool)
+  | post_when_canceled
   | restart(WindowHours)
 
 data Entry {
@@ -54,6 +58,31 @@ data Entry {
   refunded: List<Road> = [],
   cents: Int = 0,
   is_paid: Bool = false,
+  // The refunds that were sent while this one waited its turn.
+  overtaken_by: Set<AppealId> = Set(),
+}
+
+fn Entry.is_owed(self) -> Bool { @cents > 0 and not @is_paid }
+
+// The harm itself: no refund is sent twice while another that is owed waits for its turn.
+fn note_send(edit entries: [Entry], sent: AppealId) {
+  for at, edit entry in entries {
+    if id_at(at) == sent {
+      entry.overtaken_by.clear()
+    } else if entry.is_owed() {
+      expect entry.overtaken_by.add(sent)
+    }
+  }
+}
+
+fn answer(send: Send) -> Payments.post {
+  if send is :hangs | :works_too_late { _ = tasks.sleep(forever) }
+  match send {
+    :works | :works_too_late => :posted
+    :fails_at_once => :failed
+    :times_out | :hangs => :timed_out
+    :is_canceled => :canceled
+  }
 }
 
 fn next_in_line(entries: [Entry]) -> Int? {
@@ -144,6 +173,7 @@ with Clock = clock.FakeClock.new()
 
 fn compare(steps: [Step]) {
   var desk = Desk.new(2h), entries = List<Entry>(), hour = 0, window = 2, posted = 0
+  var line = List<Int>()  // The entries that are owed, in the order that they'll be sent.
   sim.allow_panics(steps.count(step => {
     step is :file(filing) and filing.verdict is :inconclusive and filing.trouble is not :returns
   }))
@@ -178,24 +208,44 @@ fn compare(steps: [Step]) {
         if due is some(at) {
           entries[at].is_decided = true
           if entries[at].filing.verdict == :upheld { uphold(edit entries, at) }
+          if entries[at].is_owed() { line.push(at) }
         }
       }
-      :post(is_up) => {
-        still_owed = desk.post_refunds(refund => {
-          if not is_up { return :failed }
-          posted += refund.cents
-          :posted
-        })
+      :post(first_sends, is_up) => {
+        sends =
+          first_sends + List.filled(line.size, if is_up { Send.works } else { :fails_at_once })
+        var sent = List<AppealId>()
+        still_owed = tasks.limit_waits(1h, () => desk.post_refunds(refund => {
+          result = answer(sends[sent.size])
+          sent.push(refund.appeal)
+          if result is :posted { posted += refund.cents }
+          result
+        }))
 
-        if is_up {
-          for edit entry in entries { entry.is_paid = entry.cents > 0 }
+        for id in sent { note_send(edit entries, id) }
+
+        var expected = List<AppealId>()
+        for send in sends.first_items(line.size) {
+          at = line.remove(0)
+          expected.push(id_at(at))
+          if send is :works | :works_too_late { entries[at].is_paid = true } else { line.push(at) }
+          if send is :hangs | :works_too_late {
+            hour += 1
+            break
+          }
         }
 
-        expect still_owed == entries.count(entry => entry.cents > 0 and not entry.is_paid)
+        expect sent == expected and still_owed == entries.count(entry => entry.is_owed())
+      }
+      :post_when_canceled => {
+        still_owed = tasks.limit_waits(0s, () => desk.post_refunds(_ => panic("it was sent")))
+        expect still_owed == line.size
       }
       :restart(hours) => {
         desk = Desk.resume(desk.save(), 1h * hours, check_images)
         window = hours
+        line.sort()
+        for edit entry in entries { entry.overtaken_by.clear() }
       }
     }
 
@@ -213,13 +263,18 @@ fn compare(steps: [Step]) {
 }
 
 // Few random lists would reach a second refund for one trip, so each starts with some due appeals.
-test "a desk agrees with a plain list" (due: List<Filing>, steps: List<Step>)
-    with Images = FakeImages {} {
+test "a desk agrees with a plain list" (
+  due: List<Filing>,
+  steps: List<Step>,
+  rounds: List<List<Send>>,
+) with Images = FakeImages {} {
   filed = due.map(filing => Step.file(filing)) + [Step.wait_an_hour, :wait_an_hour]
   caught_up = steps.flat_map(step => {
     if step is :set_clock_back { List.filled(3, Step.wait_an_hour) } else { [] }
   })
 
-  settled = due.map(_ => Step.decide) + [Step.restart(2), :post(true)]
+  // Few would post twice with several refunds owed, either.
+  posts = rounds.map(sends => Step.post(sends, false))
+  settled = due.map(_ => Step.decide) + posts + [Step.restart(2), :post([], true)]
   runs.keeping(() => compare(filed + steps + caught_up + settled))
 }
