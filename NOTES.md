@@ -20,6 +20,7 @@
 7. A refund that I'm owed is neither forgotten nor paid twice.
 8. Whatever another appeal's decision does, short of never returning, mine is still decided.
 9. No panic or orderly shutdown makes a decision run twice.
+10. On a running desk, a refund that I'm owed is sent before any other is sent twice more.
 
 ## Other rules
 - "Never below zero" is about a refund's sum, so a segment on which the claimed class costs more
@@ -44,7 +45,8 @@
 - An appeal is refused if its id has been used, if it has no segments or repeats one, if a segment
   lacks the rate for either class, or if a segment's difference doesn't fit in 64 bits of cents.
 - A refund that can't be posted stays owed for as long as that lasts. It delays the others only by
-  the time that its send takes.
+  the time that its send takes. A call of `post_refunds` that is already canceled or out of time
+  sends nothing, so no refund loses its turn.
 - After a real crash, a decision that wasn't saved may run again. No money has moved for it, since
   the back office saves before it posts.
 - A desk forgets nothing, so each save writes the whole history.

@@ -84,7 +84,7 @@ fn main() {
 | `file(appeal, decision)` | Queues an appeal and returns when its window ends, or fails with a `Refusal`. |
 | `next_due()`, `wait_until_due()` | Say when the next window ends, or sleep until then. |
 | `decide_next()` | Runs one decision that is due. The appeal is then closed, or its refund is owed. |
-| `post_refunds(send)` | Sends what's owed, and returns how many weren't confirmed. Call it again for those. |
+| `post_refunds(send)` | Sends what's owed, in turn, and returns how many are still owed. Call it again for those. |
 | `status(id)`, `case(id)` | Say what has come of an appeal. |
 | `save()`, `Desk.resume(…)` | Carry the appeals and their refunds over a restart. A damaged save fails with `Unreadable`. |
 
@@ -109,6 +109,9 @@ handles three overlapping appeals for one trip. NOTES.md has the rules, and the 
 - Only an owed refund is sent, and it counts as paid exactly when the answer is `:posted`.
   `post_refunds` sends each owed refund once, unless its task is canceled, and returns exactly how
   many are still owed.
+- Refunds take turns. One joins the back of the line when it becomes owed, and they're sent from the
+  front. One that isn't confirmed goes to the back, and one that a call didn't reach keeps its
+  place. None is sent once the task is canceled. `resume` lines them up in the order of filing.
 - `resume` accepts whatever `save` wrote, and has the same appeals, windows and outcomes, in the
   same order. This takes two Maps with the same entries in the same order to be the same.
 - `resume` refuses what `save` wrote if any one byte of it has changed.
@@ -139,6 +142,7 @@ These hold for every desk, whatever bytes it was resumed from:
 - The one-line helpers that call your decision and your `send`, whose calls the proofs count, and
   that your `send` is called in no other way.
 - The helpers that look up an appeal or ask whether the task is canceled.
+- That over several calls, a refund is sent before any other is sent twice more.
 - That `wait_until_due` sleeps no longer than it has to.
 - That a save which is cut short is refused, and that one with no checksum still resumes.
 - That a back office like the one above refunds a segment once, through crashes and lost payments,
@@ -166,5 +170,7 @@ shapes.
   reports the panic there. Past 20 in a second, it only counts them in its next report.
 - **Keep work that may panic out of a shared value's `edit` methods, and out of `atomic`.** Nothing
   can contain a panic there, so it's a real crash even in a decision.
-- **Put a time limit on each send, and not on `post_refunds`.** Each call tries much the same order,
-  so a refund that always hangs could use up the time of those behind it.
+- **Don't count on a restart to unblock refunds.** They take turns only on a running desk. A save
+  doesn't hold the line, so a resumed desk starts again in the order of filing. If each run calls
+  `post_refunds` just once, under a deadline, a refund that always hangs still keeps the later ones
+  unpaid. Put the time limit on each send there, as `Payments.post` does.

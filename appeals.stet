@@ -67,7 +67,7 @@ pub unique type Desk {
   pub readonly window: Window,
   book: book.Book,
   queue: Heap<Pending>,
-  unposted: Set<AppealId>,
+  unposted: Deque<AppealId>,      // The refunds that are owed, in the order that they'll be sent.
   resumed_with: StoredDecision?,  // The appeals that came from a save all share this.
 }
   claim is_heap(@queue.items(), goes_first)
@@ -83,14 +83,16 @@ pub unique type Desk {
   claim every pending in @queue.items() {
     pending.decision is not none or @resumed_with is not none
   }
-  claim every id: AppealId { @unposted.has(id) == (@book.status(id) is some(:owed(_))) }
+  claim every id: AppealId {
+    @unposted.items().count(other => other == id) == if @book.is_owed(id) { 1 } else { 0 }
+  }
   claim @unposted.size == @book.owed_count()
   claim every method { @book.continues(old @book) and @window == old @window }
 
 pub fn Desk.new(window: Window) -> Desk uses nothing {
   claim result.window == window and result.book.cases.is_empty()
 
-  Desk { window, book: book.Book.new(), queue: Heap(), unposted: Set(), resumed_with: none }
+  Desk { window, book: book.Book.new(), queue: Heap(), unposted: Deque(), resumed_with: none }
 }
 
 data Saved { cases: List<Case> }
@@ -122,6 +124,11 @@ pub fn Desk.resume(saved: [u8], window: Window, take decision: Decision) -> Desk
     checksum.unwrap(saved) is some(contents)
       and bytes.try_decode<Saved>(contents) is some(was)
       and identical(result.book.cases.values(), was.cases)
+  }
+
+  // A save doesn't hold the line of refunds, so they go in the order of filing.
+  claim if succeeds {
+    result.unposted.items() == result.book.cases.keys().filter(id => result.book.is_owed(id))
   }
 
   claim if checksum.has_one_wrong_byte(saved) { fails }
@@ -157,9 +164,10 @@ fn read_saved(contents: [u8]) -> Saved? {
 
 fn Desk.for_book(take saved: book.Book, window: Window, take decision: StoredDecision) -> Desk {
   claim identical(result.book, saved) and result.window == window
+  claim result.unposted.items() == saved.cases.keys().filter(id => saved.is_owed(id))
 
   spec cases = saved.cases.values()
-  var queue = Heap<Pending>(), unposted = Set<AppealId>()
+  var queue = Heap<Pending>(), unposted = Deque<AppealId>()
   for place in 0..saved.cases.size {
     invariant is_heap(queue.items(), goes_first)
     invariant every pending in queue.items() {
@@ -173,10 +181,13 @@ fn Desk.for_book(take saved: book.Book, window: Window, take decision: StoredDec
         == if at < place and case.status is :waiting { 1 } else { 0 }
     }
 
-    invariant every id in unposted { saved.cases.has(id) }
+    invariant every id in unposted.items() { saved.cases.has(id) }
     invariant every at, case in cases {
-      unposted.has(case.appeal.id) == (at < place and case.status is :owed(_))
+      unposted.items().count(id => id == case.appeal.id)
+        == if at < place and case.status is :owed(_) { 1 } else { 0 }
     }
+
+    invariant unposted.items() == saved.cases.keys()[..place].filter(id => saved.is_owed(id))
 
     invariant unposted.size == cases[..place].count(case => case.status is :owed(_))
 
@@ -185,7 +196,7 @@ fn Desk.for_book(take saved: book.Book, window: Window, take decision: StoredDec
     match case.status {
       :waiting =>
         queue.push(Pending { id, due: case.review_ends, place, decision: none }, goes_first)
-      :owed(_) => unposted.add(id)
+      :owed(_) => unposted.push_back(id)
       :closed(_) | :paid(_) => {}
     }
   }
@@ -210,7 +221,7 @@ pub fn Desk.file(edit self, take appeal: Appeal, take decision: Decision) -> Mom
     identical(@book, old @book)
   }
 
-  claim @book.differs_only_at(old @book, appeal.id)
+  claim @book.differs_only_at(old @book, appeal.id) and identical(@unposted, old @unposted)
   claim if succeeds { @book.cases.keys() == (old @book).cases.keys() + [appeal.id] }
 
   due = Clock.now() + @window
@@ -280,6 +291,13 @@ pub fn Desk.decide_next(edit self) -> AppealId? uses Clock.now, tasks {
     none => identical(@book, old @book)
   }
 
+  // A new refund joins the back of the line.
+  claim if result is some(id) and @book.is_owed(id) {
+    @unposted.items() == (old @unposted).items() + [id]
+  } else {
+    identical(@unposted, old @unposted)
+  }
+
   // No appeal is held up once its window has ended.
   claim if result is none {
     is_canceled returned true
@@ -299,7 +317,7 @@ pub fn Desk.decide_next(edit self) -> AppealId? uses Clock.now, tasks {
     pending.decision else @resumed_with else panic("each appeal in the queue has a decision")
   verdict = decision.run(case.appeal)
   @book.decide(pending.id, verdict)
-  if @book.status(pending.id) is some(:owed(_)) { @unposted.add(pending.id) }
+  if @book.is_owed(pending.id) { @unposted.push_back(pending.id) }
   pending.id
 }
 
@@ -322,9 +340,12 @@ proof fn front_of_queue_is_next(desk: Desk) {
   }
 }
 
-// Sends each refund that is owed, and returns how many are still owed afterward. Those are sent
-// again by the next call. Pass `refund => Payments.post(host, refund)`.
+// Sends each refund that is owed, in turn, until the task is canceled or runs out of time. One that
+// isn't confirmed goes to the back of the line, for a later call. Returns how many are still owed.
+// Pass `refund => Payments.post(host, refund)`.
 pub fn Desk.post_refunds(edit self, send: fn(Refund) -> Payments.post) -> Size uses tasks {
+  spec line = (old @unposted).items()
+
   // Only what's owed is sent, and a refund is paid exactly when its posting is confirmed.
   claim before send_refund(refund, _) { (old @book).status(refund.appeal) == :owed(refund) }
   claim before send_refund(refund, _) {
@@ -341,34 +362,70 @@ pub fn Desk.post_refunds(edit self, send: fn(Refund) -> Payments.post) -> Size u
   }
 
   // None is left out, unless the task is canceled.
-  claim is_canceled returned true or every id in old @unposted {
+  claim is_canceled returned true or every id in line {
     any send_refund(refund, _) returned _ { refund.appeal == id }
+  }
+
+  // They're sent from the front of the line. Those that weren't reached then keep their places,
+  // ahead of those that weren't confirmed.
+  claim before send_refund(refund, _) { line.get(send_refund.calls.size) == refund.appeal }
+  claim send_refund.calls.size <= line.size
+    and @unposted.items()
+      == line[send_refund.calls.size..]
+        + line[..send_refund.calls.size].filter(id => @book.is_owed(id))
+
+  // No refund loses its turn to a send whose time has already run out.
+  claim before send_refund(_, _) {
+    after send_refund(_, _) returned _ { is_canceled called } and last is_canceled returned false
   }
 
   // So a result of 0 means that no driver is still owed anything.
   claim result == @book.owed_count()
 
-  ids = @unposted.keys()
-  for at, id in ids {
-    invariant every i in at..ids.size { identical(@case(ids[i]), (old self).case(ids[i])) }
-    invariant every send_refund(sent, _) returned _ { ids[..at].has(sent.appeal) }
-    invariant every i in 0..at {
-      any send_refund(sent, _) returned _ { sent.appeal == ids[i] }
+  prove line.all_distinct(id => id)
+  for turn in 0..@unposted.size {
+    invariant send_refund.calls.size == turn
+    invariant @unposted.items() == line[turn..] + line[..turn].filter(id => @book.is_owed(id))
+    invariant every i in turn..line.size { identical(@case(line[i]), (old self).case(line[i])) }
+    invariant every send_refund(sent, _) returned _ { line[..turn].has(sent.appeal) }
+    invariant every i in 0..turn {
+      any send_refund(sent, _) returned _ { sent.appeal == line[i] }
     }
 
-    some(:owed(refund)) = @book.status(id) else panic("each unposted refund is owed")
-    match send_refund(refund, send) {
-      :posted => {
-        @book.mark_paid(id)
-        @unposted.swap_remove(id)
-      }
-      // A send that has a time limit of its own can be canceled while this task carries on.
-      :canceled if is_canceled() => break
-      :canceled | :failed | :timed_out | :malformed | :cut_short(_) => {}
+    // This keeps the proof of which refunds are paid quick.
+    invariant every i in 0..turn {
+      @book.is_owed(line[i]) != any send_refund(sent, _) returned :posted { sent.appeal == line[i] }
     }
+
+    // Ask the task, since a send that has a time limit of its own can answer `:canceled` too.
+    if is_canceled() { break }
+
+    id = @unposted.pop_front() else panic("each turn takes one refund from the line")
+    some(:owed(refund)) = @book.status(id) else panic("each unposted refund is owed")
+    prove id == line[turn]
+    spec earlier = @book
+    match send_refund(refund, send) {
+      :posted => @book.mark_paid(id)
+      :canceled | :failed | :timed_out | :malformed | :cut_short(_) => @unposted.push_back(id)
+    }
+
+    proof turn_leaves_the_rest(line, turn, earlier, @book)
   }
 
   @unposted.size
+}
+
+// A turn changes only its own refund, so the ones that had theirs are still owed or paid as before.
+proof fn turn_leaves_the_rest(line: [AppealId], turn: Int, earlier: book.Book, now: book.Book) {
+  require 0 <= turn < line.size, line.all_distinct(id => id)
+  require now.differs_only_at(earlier, line[turn])
+  claim line[..turn + 1].filter(id => now.is_owed(id))
+    == line[..turn].filter(id => earlier.is_owed(id))
+      + if now.is_owed(line[turn]) { [line[turn]] } else { [] }
+
+  prove every id in line[..turn] { now.is_owed(id) == earlier.is_owed(id) }
+  prove line[..turn].filter(id => now.is_owed(id)) == line[..turn].filter(id => earlier.is_owed(id))
+  prove line[..turn + 1] == line[..turn] + [line[turn]]
 }
 
 // These two are here for the claims, which can't name a caller's function or one from `tasks`.

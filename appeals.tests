@@ -282,7 +282,7 @@ test "a canceled task stops posting" {
     var desk = Desk.new(0s)
     desk.uphold("1")
     desk.uphold("2")
-    expect tasks.limit_waits(0s, () => desk.post()) == 2 and Payments.post.calls.size == 1
+    expect tasks.limit_waits(0s, () => desk.post()) == 2 and Payments.post never called
   })
 }
 

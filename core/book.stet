@@ -97,6 +97,8 @@ pub spec fn Book.differs_only_at(self, earlier: Book, id: AppealId) -> Bool {
 
 pub fn Book.status(self, id: AppealId) -> Status? { @cases.get(id)?.status }
 
+pub fn Book.is_owed(self, id: AppealId) -> Bool { @status(id) is some(:owed(_)) }
+
 pub spec fn Book.owed_count(self) -> Int { @cases.values().count(case => case.status is :owed(_)) }
 
 pub fn Book.is_due(self, id: AppealId, now: Moment) -> Bool {
