@@ -30,7 +30,8 @@
 - Appeals may overlap. The first to be refunded takes the shared segments, and a later one gets only
   the rest. A refund that was cut by the trip's charge still uses up all of its segments.
 - A decision that panics has had its one try, and its appeal is inconclusive. So is one that the
-  runtime stops for another reason, such as running out of memory.
+  runtime stops for another reason, such as running out of memory. But a panic in a shared value's
+  `edit` method, or in `atomic`, always ends the program, and counts as a real crash.
 - The package sets no time limit on a decision. A cancel or a deadline reaches it, unless it's
   shielded, and what it returns then is final.
 - On SIGTERM, an interrupt or a cancel, README.md's back office lets the running decision finish,

@@ -199,6 +199,10 @@ test "a decision may take hours, even after a cancel if it shields itself" {
     expect desk.decide_next() == "plain" and desk.owes("plain") == 253
     expect tasks.limit_waits(1s, () => desk.decide_next()) == "shielded"
     expect desk.owes("shielded") == 253
+
+    _ = desk.file(toll_appeal("cleanup"), _ => as_cleanup(() => check_slowly(5s)))
+    expect tasks.limit_waits(1s, () => desk.decide_next()) == "cleanup"
+    expect desk.owes("cleanup") == 253
   })
 }
 
