@@ -1,13 +1,7 @@
 # Notes
 
 ## Open questions for the owner
-- **Is it enough that a decision keeps its time if it shields itself in one call?** Containing a
-  panic puts the decision under one of the runtime's rules, which a package can't lift. From 5 s
-  after a cancel, it's stopped once it has tried to wait, or called `tasks.uncanceled`, 1,000 more
-  times. What's inside one `tasks.uncanceled` doesn't count, however long it takes.
-- **Should the package log each appeal whose decision panics?** The runtime's report has the message
-  and the line but not the appeal, and past 20 in a second it only counts them. A line of the
-  package's own would have every back office add `Log` to its grant, so there's none.
+None.
 
 ## Rules that must always hold
 1. I get back the class rate difference times the distance, with each segment rounded to the cent
@@ -21,24 +15,49 @@
 8. Whatever another appeal's decision does, short of never returning, mine is still decided.
 9. No panic or orderly shutdown makes a decision run twice.
 10. On a running desk, a refund that I'm owed is sent before any other is sent twice more.
+11. I'm refunded for a segment only at the class that its review found, and one that wasn't checked
+    can still be appealed.
+12. My statement's lines and adjustment add up exactly to my refund, and no later appeal, payment or
+    restart changes it.
+
+These hold whether a decision gives a verdict or findings.
 
 ## Other rules
-- "Never below zero" is about a refund's sum, so a segment on which the claimed class costs more
-  lowers the refund. A negative half cent goes up: -2.5 becomes -2.
+- "Never below zero" is about a refund's sum, so a segment on which the claimed or found class costs
+  more lowers the refund. A negative half cent goes up: -2.5 becomes -2.
 - A trip's charge limits all of its refunds together.
 - An appeal's segments, rates and trip charge are trusted. Only the segments that it names count.
-- Appeals may overlap. The first to be refunded takes the shared segments, and a later one gets only
-  the rest. A refund that was cut by the trip's charge still uses up all of its segments.
+- With findings, a segment that has none is not checked, and one that is found to be the class it
+  was charged as is charged correctly. Any other is misread, and is priced at the class found, even
+  if that's cheaper than the claimed one or dearer than the charged one.
+- Upheld counts every segment as misread at the claimed class, even one that was charged as that
+  class. Rejected counts each as charged correctly. Inconclusive, a panic and invalid findings count
+  each as not checked.
+- A refund covers the misread segments that no other appeal has refunded, and uses up only those. It
+  uses up all of them, even if one is worth nothing or less, or the trip's charge cut the sum.
+- If no segment is misread, the appeal is closed as rejected when all were checked, and otherwise as
+  inconclusive. If one is, and the refund comes to nothing, it's closed as nothing to refund. This
+  goes by what was found on all of the appeal's segments, even those that were already refunded.
+- Findings are invalid if they name a segment that the appeal doesn't, a class that has no rate on
+  its segment, or a difference that doesn't fit in 64 bits of cents, even on a segment that was
+  already refunded. The appeal is then closed as invalid findings, and they aren't kept.
+- A decided appeal's statement has a line for each segment, in the appeal's order. If another appeal
+  had refunded a segment when this one was decided, its line names that one, whatever was found now.
+- A statement's adjustment is negative where the trip's charge cut the sum, positive where the sum
+  was below zero, and otherwise zero. It's exact, even if it doesn't fit in 64 bits.
 - A decision that panics has had its one try, and its appeal is inconclusive. So is one that the
   runtime stops for another reason, such as running out of memory. But a panic in a shared value's
-  `edit` method, or in `atomic`, always ends the program, and counts as a real crash.
+  `edit` method, or in `atomic`, always ends the program, and counts as a real crash. So does a
+  `send` that panics.
+- The package logs nothing. The runtime's report of a decision's panic doesn't name the appeal.
 - The package sets no time limit on a decision. A cancel or a deadline reaches it, unless it's
   shielded, and what it returns then is final.
+- A decision keeps its time if it shields itself in one call of `tasks.uncanceled`. Outside such a
+  call, from 5 s after a cancel, it's stopped once it has tried to wait or shield 1,000 more times.
 - On SIGTERM, an interrupt or a cancel, README.md's back office lets the running decision finish,
   starts no other, saves and ends. Each decision has a minute in all, shutdown or not. A refund that
   is still owed is paid after the restart.
-- An appeal that is rejected, is inconclusive or comes to nothing is closed, and uses up no segment.
-  The driver can appeal again, under a new id.
+- A closed appeal uses up no segment. The driver can appeal again, under a new id.
 - Each appeal is judged by the rates and the trip charge that were filed with it, even if an earlier
   appeal for that trip named others.
 - A window has ended at its last instant, so an appeal with a window of zero is due at once.
@@ -53,6 +72,10 @@
 - A desk forgets nothing, so each save writes the whole history.
 - A save carries a CRC-32, and `resume` refuses it if that's wrong. A save from before there was one
   is accepted for good, but a build from before then can't read a newer save.
-- `resume` refuses a refund that isn't for its own appeal's segments, that leaves out one that no
-  other refund has, or that isn't what they're worth. It may be less only if the charge that its
-  appeal names has been used up.
+- In a save from before there were statements, a refunded appeal has an upheld appeal's statement,
+  and a closed one has none, for good. A build from before then can't read a newer save.
+- `resume` refuses a refund that isn't for exactly its appeal's misread segments, apart from those
+  that another refund has, or that isn't what they're worth at the classes found. It may be less
+  only if the charge that its appeal names has been used up.
+- `resume` also refuses a closed appeal whose reason doesn't follow from what was found, and a
+  statement which says that an appeal refunded a segment that it didn't.

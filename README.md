@@ -89,7 +89,7 @@ fn main() {
 | `save()`, `Desk.resume(…)` | Carry the appeals and their refunds over a restart. A damaged save fails with `Unreadable`. |
 
 Rates are cents per kilometre, to two places, and distances are kilometres, to three. demo/main.stet
-handles three overlapping appeals for one trip. NOTES.md has the rules, and the open questions.
+handles three overlapping appeals for one trip. NOTES.md has the rules.
 
 ## What's proved
 
@@ -170,6 +170,8 @@ shapes.
   reports the panic there. Past 20 in a second, it only counts them in its next report.
 - **Keep work that may panic out of a shared value's `edit` methods, and out of `atomic`.** Nothing
   can contain a panic there, so it's a real crash even in a decision.
+- **Don't let your `send` panic.** That's a real crash too. The refund stays owed in the last save,
+  and is sent again after the restart.
 - **Don't count on a restart to unblock refunds.** They take turns only on a running desk. A save
   doesn't hold the line, so a resumed desk starts again in the order of filing. If each run calls
   `post_refunds` just once, under a deadline, a refund that always hangs still keeps the later ones
