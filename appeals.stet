@@ -15,6 +15,7 @@ import ./core/book
 import ./core/checksum
 import ./core/decision { StoredDecision }
 import ./core/pricing
+import ./core/review
 
 pub type Appeal = appeal.Appeal
 pub type AppealId = appeal.AppealId
@@ -23,14 +24,15 @@ pub type Cents = appeal.Cents
 pub type Class = appeal.Class
 pub type Kilometres = pricing.Kilometres
 pub type Rate = pricing.Rate
-pub type ReasonClosed = book.ReasonClosed
+pub type ReasonClosed = review.ReasonClosed
 pub type Refund = account.Refund
 pub type Refusal = appeal.Refusal
+pub type Review = review.Review
 pub type Segment = appeal.Segment
 pub type SegmentId = appeal.SegmentId
 pub type Status = book.Status
 pub type TripId = appeal.TripId
-pub type Verdict = book.Verdict
+pub type Verdict = review.Verdict
 
 // Checks an appeal's roadside images. It may use ports and wait. It gets only one try, so it should
 // return `:inconclusive` if it can't reach the images. A panic counts as `:inconclusive` too.
@@ -96,7 +98,21 @@ pub fn Desk.new(window: Window) -> Desk uses nothing {
 }
 
 data Saved { cases: List<Case> }
-Saved is Bytes { is_saved = true }
+
+Saved is Bytes {
+  is_saved = true
+  version = 2
+
+  fn upgrade(take old: SavedV1) -> Saved {
+    var cases = old.cases
+    book.add_upheld_reviews(edit cases)
+    Saved { cases }
+  }
+}
+
+// A save from before cases had reviews.
+data SavedV1 { cases: List<Case> }
+SavedV1 is Bytes
 
 spec fn is_save_of(saved: [u8], earlier: book.Book) -> Bool {
   checksum.is_intact(saved)
@@ -282,8 +298,8 @@ pub fn Desk.decide_next(edit self) -> AppealId? uses Clock.now, tasks {
   claim every StoredDecision.run(_, appeal) returned verdict {
     result == appeal.id
       and identical((old self).case(appeal.id)?.appeal, appeal)
-      and @status(appeal.id) is some(status)
-      and (old @book).is_outcome(appeal, verdict, status)
+      and @case(appeal.id) is some(case)
+      and (old @book).is_outcome(case, verdict)
   }
 
   claim match result {

@@ -432,12 +432,18 @@ fn paid_case(id: AppealId, segment_id: SegmentId, cents: Cents, trip_charge: Cen
   Case { appeal: filed, review_ends: Moment.epoch(), status: :paid(refund) }
 }
 
-fn resumes(take cases: List<Case>) -> Bool {
-  saved = bytes.encode(Saved { cases })
+fn can_resume(saved: [u8]) -> Bool {
   runs.keeping(() => {
     _ = Desk.resume(saved, 0s, check_images) catch Unreadable(_) { return false }
     true
   })
+}
+
+// As the first release saved them, with no reviews and no checksum.
+fn resumes(take cases: List<Case>) -> Bool { can_resume(bytes.encode(SavedV1 { cases })) }
+
+fn Desk.save_as_first_release(self) -> List<u8> {
+  bytes.encode(SavedV1 { cases: @book.cases.map((_, case) => Case { ..case, review: none }) })
 }
 
 test "saved cases that break a rule are refused" {
@@ -471,7 +477,7 @@ test "even with no checksum, no changed bit gets a segment paid twice, or paid a
     _ = desk.file(bridge_appeal("1"), _ => :upheld)
     expect desk.decide_next() == "1"
 
-    saved = bytes.encode(Saved { cases: desk.book.cases.values() })
+    saved = desk.save_as_first_release()
     for bit in 0..saved.size * 8 {
       desk = Desk.resume(with_bit_changed(saved, bit), 0s, _ => :upheld) catch Unreadable(_) {
         continue
@@ -559,16 +565,88 @@ test "a save in which any one bit has changed is refused" {
   })
 }
 
-// What `busy_desk` saved, before and after saves had a checksum.
+// What `busy_desk` saved, before and after saves had a checksum, and those two saved again now.
 const without_checksum: [u8] = embed "golden/without_checksum.bytes"
 const with_checksum: [u8] = embed "golden/with_checksum.bytes"
+const upgraded: [u8] = embed "golden/upgraded.bytes"
 
 test "what each release saved can still be resumed" {
   runs.keeping(() => {
-    var desk = Desk.resume(each(without_checksum, with_checksum), 0s, _ => :upheld)
-    expect desk.save() == with_checksum
+    var desk = Desk.resume(each(without_checksum, with_checksum, upgraded), 0s, _ => :upheld)
+    expect desk.save() == upgraded
     expect desk.status("paid") is some(:paid(_)) and desk.status("closed") == :closed(:rejected)
     expect desk.wait_until_due() and desk.decide_next() == "waiting" and desk.post() == 0
     expect Payments.post.calls.map(call => call.args.refund.cents) == [200, 253]
   })
+}
+
+type RoadNumber = Int where 0 <= it <= 3
+
+test "an older save gives each refunded appeal the review that it would have today" (
+  filings: List<(Set<RoadNumber>, Bool, Bool)>,
+) {
+  runs.keeping(() => {
+    var desk = Desk.new(0s)
+    for at, (roads, is_upheld, is_return) in filings {
+      if roads.is_empty() { continue }
+      segments = roads.map(road => segment(SegmentId("{road}"), 10))
+      filed = car_appeal(AppealId("{at}"), segments, trip: TripId("{is_return}"), trip_charge: 500)
+      _ = desk.file(filed, _ => if is_upheld { :upheld } else { :rejected })
+      _ = desk.decide_next()
+    }
+
+    resumed = Desk.resume(desk.save_as_first_release(), 0s, check_images)
+    for id, case in desk.book.cases {
+      expect resumed.case(id)
+        == if case.status is :closed(_) { Case { ..case, review: none } } else { case }
+    }
+  })
+}
+
+// "1" was refunded for the bridge, and "2" is `case`.
+fn resumes_after_bridge(case: Case) -> Bool {
+  first = Case {
+    ..paid_case("1", "bridge", 2_000, trip_charge: 3_000),
+    review: Review { verdict: :upheld },
+  }
+
+  can_resume(checksum.wrap(bytes.encode(Saved { cases: [first, case] })))
+}
+
+fn reviewed(
+  case: Case,
+  verdict: Verdict,
+  refunded: [(SegmentId, AppealId)] = [("bridge", "1")],
+) -> Case {
+  Case { ..case, review: Review { verdict, already_refunded: Map.of_pairs(copy refunded) } }
+}
+
+test "a saved refund needs a review, which has to say who really refunded the rest" {
+  plain = two_roads("2", ["plain"], 400, trip_charge: 3_000)
+  expect resumes_after_bridge(reviewed(plain, :upheld))
+  expect not resumes_after_bridge(plain)
+  expect not resumes_after_bridge(reviewed(plain, each(Verdict.rejected, :inconclusive)))
+  expect not resumes_after_bridge(reviewed(plain, :upheld, []))
+  expect not resumes_after_bridge(reviewed(plain, :upheld, [("bridge", each(AppealId("2"), "3"))]))
+  expect not resumes_after_bridge(reviewed(plain, :upheld, [("bridge", "1"), ("plain", "2")]))
+
+  wrong = two_roads("2", ["plain"], each(399, 401), trip_charge: 3_000)
+  expect not resumes_after_bridge(reviewed(wrong, :upheld))
+}
+
+fn closed(reason: ReasonClosed, trip_charge: Cents = 3_000) -> Case {
+  Case { ..two_roads("2", [], 0, trip_charge), status: :closed(reason) }
+}
+
+test "a saved appeal is closed only for the reason that its review gives" {
+  expect resumes_after_bridge(reviewed(closed(:rejected), :rejected))
+  expect not resumes_after_bridge(reviewed(closed(:rejected), each(Verdict.upheld, :inconclusive)))
+  expect not resumes_after_bridge(reviewed(closed(:rejected), :rejected, [("plain", "1")]))
+  expect not resumes_after_bridge(
+    reviewed(Case { ..closed(:rejected), status: :waiting }, :rejected)
+  )
+
+  // The plain is worth something, so only the trip's charge can have left nothing.
+  expect resumes_after_bridge(reviewed(closed(:nothing_to_refund, trip_charge: 2_000), :upheld))
+  expect not resumes_after_bridge(reviewed(closed(:nothing_to_refund, trip_charge: 2_001), :upheld))
 }

@@ -1,33 +1,46 @@
 // The refunds that one trip has been granted.
 
-import ./appeal { Appeal, AppealId, Cents, Segment, SegmentId, TripId, refund_cents }
+import ./appeal { Appeal, AppealId, Cents, SegmentId, TripId }
+import ./review { Review }
 
 pub data Refund { appeal: AppealId, trip: TripId, segments: Set<SegmentId>, cents: Cents }
 
-// What the appeal's segments that this refund covers are worth.
-pub spec fn Refund.worth(self, appeal: Appeal) -> Int {
-  covered = appeal.segments.filter(segment => @segments.has(segment.id))
-  covered.sum(segment => segment.worth(appeal.claimed))
-}
-
-// The refund is this appeal's. It covers only segments that the appeal names, and it's no more than
-// they're worth, or than the appeal says that the trip was charged.
-pub spec fn Refund.fits(self, appeal: Appeal) -> Bool {
+// The refund is this appeal's. It's for exactly the segments that its review covers, and it's no
+// more than they're worth, or than the appeal says that the trip was charged.
+pub spec fn Refund.fits(self, appeal: Appeal, review: Review) -> Bool {
   @appeal == appeal.id
     and @trip == appeal.trip
-    and 0 < @cents <= min(@worth(appeal), appeal.trip_charge)
+    and 0 < @cents <= min(review.worth(appeal), appeal.trip_charge)
     and every id in @segments { appeal.segments.any(segment => segment.id == id) }
+    and every segment in appeal.segments {
+      @segments.has(segment.id) == review.covers(appeal, segment)
+    }
+}
+
+// Checks a refund that was saved against its appeal.
+pub fn Refund.is_for(self, appeal: Appeal, review: Review) -> Bool {
+  proved require appeal.is_well_formed()
+  claim result == @fits(appeal, review)
+
+  @appeal == appeal.id
+    and @trip == appeal.trip
+    and 0 < @cents <= review.refund_cents(appeal, limit: appeal.trip_charge)
+    and Set.of(appeal.segments.map(segment => segment.id)).has_all(@segments)
+    and appeal.segments.all(segment => @segments.has(segment.id) == review.covers(appeal, segment))
 }
 
 pub type Account {
   pub readonly refunds: List<Refund> = [],
   pub readonly charge: Cents = 0,  // According to one of the appeals that were refunded.
   pub readonly total: Cents = 0,
-  refunded: Set<SegmentId> = Set(),
+  pub readonly refunded_by: Map<SegmentId, AppealId> = Map(),
 }
   claim @total == @refunds.sum(refund => refund.cents) and @total <= @charge
-  claim every id: SegmentId {
-    @refunded.has(id) == any refund in @refunds { refund.segments.has(id) }
+  claim every refund in @refunds {
+    every id in refund.segments { @refunded_by.get(id) == refund.appeal }
+  }
+  claim every id, by in @refunded_by {
+    any refund in @refunds { refund.appeal == by and refund.segments.has(id) }
   }
   // No two refunds share a segment.
   claim every j in 0..@refunds.size {
@@ -45,76 +58,81 @@ pub fn Account.new() -> Account {
 pub fn Account.has_refunded(self, id: SegmentId) -> Bool {
   claim result == any refund in @refunds { refund.segments.has(id) }
 
-  @refunded.has(id)
+  @refunded_by.has(id)
 }
 
-// The refund that upholding the appeal would bring: what its segments are worth, apart from those
-// that have been refunded, up to what's left of the trip's charge.
-pub spec fn Account.due_for(self, appeal: Appeal) -> Int {
-  open = appeal.segments.filter(segment => not @has_refunded(segment.id))
-  left = appeal.trip_charge - @refunds.sum(refund => refund.cents)
-  max(0, min(open.sum(segment => segment.worth(appeal.claimed)), left))
-}
-
-// Whether these are exactly the appeal's segments that haven't been refunded.
-pub spec fn Account.are_open_segments(self, ids: Set<SegmentId>, appeal: Appeal) -> Bool {
+// Whether `refunded` has exactly the appeal's segments that have been refunded, and by whom.
+pub spec fn Account.has_refunded_just(
+  self,
+  refunded: Map<SegmentId, AppealId>,
+  appeal: Appeal,
+) -> Bool {
   every id: SegmentId {
-    ids.has(id) == (appeal.segments.any(segment => segment.id == id) and not @has_refunded(id))
+    refunded.get(id)
+      == if appeal.segments.any(segment => segment.id == id) { @refunded_by.get(id) } else { none }
   }
 }
 
-// The driver wasn't short-changed. Each of the appeal's segments has been refunded, and its refund
-// is only less than it's worth if the trip's charge has been used up.
-pub spec fn Account.has_settled(self, appeal: Appeal, refund: Refund) -> Bool {
-  every segment in appeal.segments { @has_refunded(segment.id) }
-    and (refund.cents == refund.worth(appeal) or @total >= appeal.trip_charge)
+pub fn Account.already_refunded(self, appeal: Appeal) -> Map<SegmentId, AppealId> {
+  claim @has_refunded_just(result, appeal)
+
+  var refunded = Map<SegmentId, AppealId>()
+  for segment in appeal.segments {
+    if @refunded_by.get(segment.id) is some(by) { refunded[segment.id] = by }
+  }
+
+  refunded
 }
 
-// Checks a refund that was saved against its appeal, once all of the trip's have been put back.
-pub fn Account.bears_out(self, appeal: Appeal, refund: Refund) -> Bool {
-  proved require appeal.is_well_formed()
-  proved require refund.cents <= @total
-  claim result == (refund.fits(appeal) and @has_settled(appeal, refund))
-
-  named = Set.of(appeal.segments.map(segment => segment.id))
-  covered = appeal.segments.filter(segment => refund.segments.has(segment.id))
-  in_full = refund_cents(covered, appeal.claimed, limit: appeal.trip_charge)
-  refund.appeal == appeal.id
-    and refund.trip == appeal.trip
-    and named.has_all(refund.segments)
-    and appeal.segments.all(segment => @has_refunded(segment.id))
-    and 0 < refund.cents <= in_full
-    and (refund.cents == in_full or @total >= appeal.trip_charge)
+// The refund that the review would bring: what it's worth, up to what's left of the trip's charge.
+pub spec fn Account.due_for(self, appeal: Appeal, review: Review) -> Int {
+  left = appeal.trip_charge - @refunds.sum(refund => refund.cents)
+  max(0, min(review.worth(appeal), left))
 }
 
-// Records the refund for an upheld appeal. If that comes to nothing, no segment is used up.
-pub fn Account.grant(edit self, appeal: Appeal) -> Refund? {
+// The driver wasn't short-changed by getting `cents`. Each segment that the review left out as
+// refunded really was, and it's only less than the rest are worth if the charge has been used up.
+pub spec fn Account.has_settled(self, appeal: Appeal, review: Review, cents: Cents) -> Bool {
+  every id, by in review.already_refunded { @refunded_by.get(id) == by }
+    and (cents >= review.worth(appeal) or @total >= appeal.trip_charge)
+}
+
+// Checks a review that was saved, once all of the trip's refunds have been put back.
+pub fn Account.bears_out(self, appeal: Appeal, review: Review, cents: Cents) -> Bool {
   proved require appeal.is_well_formed()
-  claim (result is none) == ((old self).due_for(appeal) == 0)
+  claim result == @has_settled(appeal, review, cents)
+
+  review.already_refunded.all((id, by) => @refunded_by.get(id) == by)
+    and (cents >= review.total(appeal) or @total >= appeal.trip_charge)
+}
+
+// Records the refund that a review brings. If that comes to nothing, no segment is used up.
+pub fn Account.grant(edit self, appeal: Appeal, review: Review) -> Refund? {
+  proved require appeal.is_well_formed()
+  proved require @has_refunded_just(review.already_refunded, appeal)
+  claim (result is none) == ((old self).due_for(appeal, review) == 0)
   claim if result is none { identical(self, old self) }
   claim if result is some(refund) {
-    refund.cents == (old self).due_for(appeal)
-      and (old self).are_open_segments(refund.segments, appeal)
-      and refund.appeal == appeal.id
-      and refund.trip == appeal.trip
+    refund.cents == (old self).due_for(appeal, review)
+      and refund.fits(appeal, review)
       and identical(@refunds, old @refunds + [refund])
       and @charge == appeal.trip_charge
   }
 
-  claim if result is some(refund) { refund.fits(appeal) and @has_settled(appeal, refund) }
+  claim @has_settled(appeal, review, result?.cents else 0)
 
   if @total >= appeal.trip_charge { return none }
 
-  open = appeal.segments.filter(segment => not @has_refunded(segment.id))
-  cents = refund_cents(open, appeal.claimed, limit: appeal.trip_charge - @total)
+  cents = review.refund_cents(appeal, limit: appeal.trip_charge - @total)
   if cents == 0 { return none }
 
-  segments = Set.of(open.map(segment => segment.id))
+  var segments = Set<SegmentId>()
+  for segment in appeal.segments {
+    if review.covers(appeal, segment) { _ = segments.add(segment.id) }
+  }
+
   refund = Refund { appeal: appeal.id, trip: appeal.trip, segments, cents }
-  @charge = appeal.trip_charge
-  @total += cents
-  @refunded.add_all(refund.segments)
-  @refunds.push(refund)
+  @add(refund, appeal.trip_charge)
   refund
 }
 
@@ -132,9 +150,17 @@ pub fn Account.restore(edit self, take refund: Refund, trip_charge: Cents) -> Bo
   charge = max(@charge, trip_charge)
   if refund.cents > charge - @total or refund.segments.any(id => @has_refunded(id)) { return false }
 
+  @add(refund, charge)
+  true
+}
+
+fn Account.add(edit self, take refund: Refund, charge: Cents) {
+  proved require @total + refund.cents <= charge
+  proved require every id in refund.segments { not @has_refunded(id) }
+  claim identical(@refunds, old @refunds + [refund]) and @charge == charge
+
   @charge = charge
   @total += refund.cents
-  @refunded.add_all(refund.segments)
+  for id in refund.segments { @refunded_by[id] = refund.appeal }
   @refunds.push(refund)
-  true
 }

@@ -66,7 +66,7 @@ pub spec fn Appeal.is_well_formed(self) -> Bool {
     }
 }
 
-fn Segment.overcharge(self, claimed: Class) -> Int? {
+pub fn Segment.overcharge(self, claimed: Class) -> Int? {
   claim (result is not none) == @is_priced(claimed)
   claim if result is some(cents) { cents == @worth(claimed) }
 
@@ -88,17 +88,4 @@ pub fn Appeal.refusal(self) -> Refusal? {
   }
 
   none
-}
-
-// Adds up the segments' overcharges, each rounded separately, and keeps the sum from 0 to `limit`.
-pub fn refund_cents(segments: [Segment], claimed: Class, limit: Cents) -> Cents {
-  proved require every segment in segments { segment.is_priced(claimed) }
-  claim result == max(0, min(segments.sum(segment => segment.worth(claimed)), limit))
-
-  var total: i128 = 0
-  for segment in segments {
-    total += segment.overcharge(claimed) else panic("filing checks that each segment has a price")
-  }
-
-  Int(max(0, min(total, i128(limit))))
 }

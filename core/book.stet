@@ -4,11 +4,8 @@ part rebuilding
 
 import ./account { Account, Refund }
 import ./appeal { Appeal, AppealId, Cents, Refusal, SegmentId, TripId }
+import ./review { ReasonClosed, Review, Verdict }
 
-// What the roadside images showed. `inconclusive` is for when they couldn't be checked.
-pub type Verdict = upheld | rejected | inconclusive
-
-pub type ReasonClosed = rejected | inconclusive | nothing_to_refund
 pub type Status = waiting | closed(ReasonClosed) | owed(Refund) | paid(Refund)
 
 pub fn Status.refund(self) -> Refund? {
@@ -22,7 +19,38 @@ pub fn Status.refund(self) -> Refund? {
   }
 }
 
-pub data Case { appeal: Appeal, review_ends: Moment, status: Status }
+pub data Case {
+  appeal: Appeal,
+  review_ends: Moment,
+  status: Status,
+  review: Review? = none,  // None while it waits, or if it was closed before reviews were kept.
+}
+
+// What the appeal is owed or has been paid.
+pub fn Case.cents(self) -> Cents {
+  claim result == (@status.refund()?.cents else 0)
+
+  if @status is :owed(refund) | :paid(refund) { refund.cents } else { 0 }
+}
+
+// The status is one that the review could have brought.
+pub spec fn Case.follows_review(self) -> Bool {
+  review = @review else return @status is :waiting | :closed(_)
+  match @status {
+    :waiting => false
+    :closed(reason) => reason == review.verdict.reason_to_close(@appeal)
+    :owed(refund) | :paid(refund) => refund.fits(@appeal, review)
+  }
+}
+
+spec fn account_of(accounts: Map<TripId, Account>, trip: TripId) -> Account {
+  accounts.get(trip) else Account.new()
+}
+
+spec fn Case.is_settled_by(self, accounts: Map<TripId, Account>) -> Bool {
+  review = @review else return true
+  account_of(accounts, @appeal.trip).has_settled(@appeal, review, @cents())
+}
 
 spec fn Case.cents_on(self, trip: TripId) -> Int {
   if @appeal.trip == trip and @status.refund() is some(refund) { refund.cents } else { 0 }
@@ -47,14 +75,15 @@ pub type Book {
   pub readonly accounts: Map<TripId, Account> = Map(),
 }
   claim every id, case in @cases { case.appeal.id == id and case.appeal.is_well_formed() }
-  // Each refund is the right one for its appeal. It's in its trip's account, whose rules therefore
-  // cover it.
+  // Each outcome is the right one for its review.
+  claim every _, case in @cases { case.follows_review() and case.is_settled_by(@accounts) }
+  // Each refund is in its trip's account, whose rules therefore cover it.
   claim every _, case in @cases {
     if case.status.refund() is some(refund) {
-      refund.fits(case.appeal)
+      refund.appeal == case.appeal.id
+        and refund.trip == case.appeal.trip
         and @accounts.get(refund.trip) is some(account)
         and account.refunds.has(refund)
-        and account.has_settled(case.appeal, refund)
     }
   }
   // An account holds nothing else, so only a real refund can lower a later one.
@@ -83,6 +112,7 @@ pub spec fn Book.continues(self, earlier: Book) -> Bool {
     @cases.get(id) is some(case)
       and identical(case.appeal, was.appeal)
       and case.review_ends == was.review_ends
+      and (was.status is :waiting or identical(case.review, was.review))
       and (was.status is :waiting
         or identical(case.status, was.status)
         or (was.status is :owed(owed) and case.status is :paid(paid) and identical(owed, paid)))
@@ -135,34 +165,34 @@ pub fn Book.file(edit self, take appeal: Appeal, review_ends: Moment) fails Refu
   @cases[appeal.id] = Case { appeal, review_ends, status: :waiting }
 }
 
-// Whether `status` is what the verdict should make of the appeal, given the refunds so far.
-pub spec fn Book.is_outcome(self, appeal: Appeal, verdict: Verdict, status: Status) -> Bool {
-  account = @accounts.get(appeal.trip) else Account.new()
-  due = account.due_for(appeal)
-  match verdict {
-    :rejected => status is :closed(:rejected)
-    :inconclusive => status is :closed(:inconclusive)
-    :upheld if due == 0 => status is :closed(:nothing_to_refund)
-    :upheld => status is :owed(refund)
-      and refund.cents == due
-      and account.are_open_segments(refund.segments, appeal)
-  }
+// Whether the case is what the verdict should make of its appeal, given the refunds so far.
+pub spec fn Book.is_outcome(self, case: Case, verdict: Verdict) -> Bool {
+  account = account_of(@accounts, case.appeal.trip)
+  review = case.review else return false
+  due = account.due_for(case.appeal, review)
+  identical(review.verdict, verdict)
+    and account.has_refunded_just(review.already_refunded, case.appeal)
+    and if due == 0 {
+      case.status == :closed(verdict.reason_to_close(case.appeal))
+    } else {
+      case.status is :owed(refund) and refund.cents == due and refund.fits(case.appeal, review)
+    }
 }
 
-pub fn Book.decide(edit self, id: AppealId, verdict: Verdict) {
+pub fn Book.decide(edit self, id: AppealId, take verdict: Verdict) {
   proved require @status(id) is some(:waiting)
-  claim @cases.get(id) is some(case) and (old self).is_outcome(case.appeal, verdict, case.status)
+  claim @cases.get(id) is some(case) and (old self).is_outcome(case, verdict)
   claim @differs_only_at(old self, id)
 
   edit case = @cases.get(id) else panic("only an appeal that was filed is decided")
-  case.status = match verdict {
-    :rejected => :closed(:rejected)
-    :inconclusive => :closed(:inconclusive)
-    :upheld => match @accounts.get_or_insert(case.appeal.trip, Account.new()).grant(case.appeal) {
-      some(refund) => :owed(refund)
-      none => :closed(:nothing_to_refund)
-    }
+  edit account = @accounts.get_or_insert(case.appeal.trip, Account.new())
+  review = Review { verdict, already_refunded: account.already_refunded(case.appeal) }
+  case.status = match account.grant(case.appeal, review) {
+    some(refund) => :owed(refund)
+    none => :closed(review.verdict.reason_to_close(case.appeal))
   }
+
+  case.review = review
 
   prove @cases.get(id) is some(decided) and @cases.values().has(decided)
   prove every trip: TripId, charge: Cents {

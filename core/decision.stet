@@ -2,7 +2,7 @@
 
 import tasks
 import ./appeal { Appeal }
-import ./book { Verdict }
+import ./review { Verdict }
 
 pub type Decision = later fn(Appeal) -> Verdict
 

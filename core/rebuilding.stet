@@ -42,18 +42,23 @@ spec fn are_within_charges(cases: [Case]) -> Bool {
   }
 }
 
-// The appeal could have been filed, and any refund is neither too much for it nor too little.
+// The appeal could have been filed, and its outcome is neither too much for its review nor too
+// little.
 spec fn is_justified(case: Case, cases: [Case]) -> Bool {
   trip = case.appeal.trip
   case.appeal.is_well_formed()
-    and if case.status.refund() is some(refund) {
-      refund.fits(case.appeal)
-        and (refund.cents == refund.worth(case.appeal)
+    and case.follows_review()
+    and if case.review is some(review) {
+      (case.cents() >= review.worth(case.appeal)
           or refunded_on(cases, trip) >= case.appeal.trip_charge)
-        and every segment in case.appeal.segments {
-          any other in cases { other.refunds_segment(trip, segment.id) }
-        }
+        and every id, by in review.already_refunded { was_refunded_by(cases, trip, id, by) }
     }
+}
+
+spec fn was_refunded_by(cases: [Case], trip: TripId, id: SegmentId, by: AppealId) -> Bool {
+  any case in cases {
+    case.refunds_segment(trip, id) and case.status.refund()?.appeal == by
+  }
 }
 
 // So `Book.of` accepts the cases of every book.
@@ -81,13 +86,14 @@ pub proof fn every_book_keeps_rules(book: Book) {
   }
 }
 
-// An account can stand in for its trip's cases when a refund is judged.
+// An account can stand in for its trip's cases when a review is judged.
 proof fn accounts_judge_alike(accounts: Map<TripId, Account>, cases: [Case], case: Case) {
   require hold_refunds(accounts, cases)
-  claim if accounts.get(case.appeal.trip) is some(account) {
-    account.total == refunded_on(cases, case.appeal.trip) and every id: SegmentId {
-      account.has_refunded(id) == any other in cases { other.refunds_segment(case.appeal.trip, id) }
-    }
+
+  spec account = account_of(accounts, case.appeal.trip)
+  claim account.total == refunded_on(cases, case.appeal.trip)
+  claim every id: SegmentId, by: AppealId {
+    (account.refunded_by.get(id) == by) == was_refunded_by(cases, case.appeal.trip, id, by)
   }
 }
 
@@ -98,9 +104,7 @@ pub fn Book.of(take saved: List<Case>) -> Book? {
 
   accounts = try accounts_for(saved)
   prove every case in saved {
-    if is_justified(case, saved) and case.status.refund() is some(refund) {
-      accounts.get(case.appeal.trip) is some(account) and account.has_settled(case.appeal, refund)
-    }
+    if is_justified(case, saved) { case.is_settled_by(accounts) }
   } by {
     accounts_judge_alike(accounts, saved, case)
   }
@@ -196,12 +200,32 @@ fn highest_charges(cases: [Case]) -> Map<TripId, Cents> {
 }
 
 fn is_borne_out(case: Case, accounts: Map<TripId, Account>) -> Bool {
-  proved require if case.status.refund() is some(refund) {
-    accounts.get(case.appeal.trip) is some(account) and refund.cents <= account.total
-  }
+  claim result
+    == (case.appeal.is_well_formed() and case.follows_review() and case.is_settled_by(accounts))
 
   if case.appeal.refusal() is not none { return false }
-  refund = case.status.refund() else return true
-  account = accounts.get(case.appeal.trip) else panic("each refund is in its trip's account")
-  account.bears_out(case.appeal, refund)
+  review = case.review else return case.status is :waiting | :closed(_)
+  follows_review = match case.status {
+    :waiting => false
+    :closed(reason) => reason == review.verdict.reason_to_close(case.appeal)
+    :owed(refund) | :paid(refund) => refund.is_for(case.appeal, review)
+  }
+
+  follows_review and match accounts.get(case.appeal.trip) {
+    some(account) => account.bears_out(case.appeal, review, case.cents())
+    none => Account.new().bears_out(case.appeal, review, case.cents())
+  }
+}
+
+// Before reviews were kept, only an upheld appeal had a refund, and that left out just the segments
+// that were already refunded. A closed appeal gets no review, since nothing says which those were.
+pub fn add_upheld_reviews(edit cases: [Case]) {
+  accounts = accounts_for(cases) else return  // `Book.of` refuses these too.
+  for edit case in cases {
+    if case.status is not (:owed(_) | :paid(_)) { continue }
+    account = accounts.get(case.appeal.trip) else panic("each refund is in its trip's account")
+    var already_refunded = account.already_refunded(case.appeal)
+    already_refunded.retain((_, by) => by != case.appeal.id)
+    case.review = Review { verdict: :upheld, already_refunded }
+  }
 }

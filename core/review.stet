@@ -1,0 +1,79 @@
+// What a decision made of each of an appeal's segments, and what that is worth.
+
+import ./appeal { Appeal, AppealId, Cents, Class, Segment, SegmentId }
+
+// What the roadside images showed. `inconclusive` is for when they couldn't be checked.
+pub type Verdict = upheld | rejected | inconclusive
+
+pub type ReasonClosed = rejected | inconclusive | nothing_to_refund
+
+// The class that the segment should have been charged as, or none if it doesn't count as misread.
+pub fn Verdict.misread_as(self, appeal: Appeal, segment: Segment) -> read Class? {
+  match self {
+    :upheld => appeal.claimed
+    :rejected | :inconclusive => none
+  }
+}
+
+pub fn Verdict.has_checked(self, segment: Segment) -> Bool {
+  match self {
+    :upheld | :rejected => true
+    :inconclusive => false
+  }
+}
+
+// Why the appeal is closed, if the verdict brings it no refund.
+pub fn Verdict.reason_to_close(self, appeal: Appeal) -> ReasonClosed {
+  if appeal.segments.any(segment => @misread_as(appeal, segment) is not none) {
+    :nothing_to_refund
+  } else if appeal.segments.all(segment => @has_checked(segment)) {
+    :rejected
+  } else {
+    :inconclusive
+  }
+}
+
+// How an appeal was decided. Together with the appeal, it says what each segment came to.
+pub data Review {
+  verdict: Verdict,
+  // The appeal's segments that had been refunded by then, and the appeal that refunded each.
+  already_refunded: Map<SegmentId, AppealId> = Map(),
+}
+
+// Whether the segment belongs in the appeal's refund.
+pub fn Review.covers(self, appeal: Appeal, segment: Segment) -> Bool {
+  not @already_refunded.has(segment.id) and @verdict.misread_as(appeal, segment) is not none
+}
+
+pub spec fn Review.worth_of(self, appeal: Appeal, segment: Segment) -> Int {
+  class = @verdict.misread_as(appeal, segment) else return 0
+  if @already_refunded.has(segment.id) { 0 } else { segment.worth(class) }
+}
+
+// What the misread segments are worth, apart from those that were already refunded.
+pub spec fn Review.worth(self, appeal: Appeal) -> Int {
+  appeal.segments.sum(segment => @worth_of(appeal, segment))
+}
+
+// Adds up the covered segments' overcharges, each rounded separately.
+pub fn Review.total(self, appeal: Appeal) -> i128 {
+  proved require appeal.is_well_formed()
+  claim result == @worth(appeal)
+
+  var total: i128 = 0
+  for segment in appeal.segments {
+    if @already_refunded.has(segment.id) { continue }
+    class = @verdict.misread_as(appeal, segment) else continue
+    total += segment.overcharge(class) else panic("each misread segment has a price")
+  }
+
+  total
+}
+
+// Keeps the total from 0 to `limit`.
+pub fn Review.refund_cents(self, appeal: Appeal, limit: Cents) -> Cents {
+  proved require appeal.is_well_formed()
+  claim result == max(0, min(@worth(appeal), limit))
+
+  Int(max(0, min(@total(appeal), i128(limit))))
+}
