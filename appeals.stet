@@ -16,6 +16,7 @@ import ./core/checksum
 import ./core/decision { StoredDecision }
 import ./core/pricing
 import ./core/review
+import ./core/statement
 
 pub type Appeal = appeal.Appeal
 pub type AppealId = appeal.AppealId
@@ -23,13 +24,16 @@ pub type Case = book.Case
 pub type Cents = appeal.Cents
 pub type Class = appeal.Class
 pub type Kilometres = pricing.Kilometres
+pub type Line = statement.Line
 pub type Rate = pricing.Rate
 pub type ReasonClosed = review.ReasonClosed
 pub type Refund = account.Refund
 pub type Refusal = appeal.Refusal
 pub type Review = review.Review
+pub type Ruling = statement.Ruling
 pub type Segment = appeal.Segment
 pub type SegmentId = appeal.SegmentId
+pub type Statement = statement.Statement
 pub type Status = book.Status
 pub type TripId = appeal.TripId
 pub type Verdict = review.Verdict
@@ -220,10 +224,41 @@ fn Desk.for_book(take saved: book.Book, window: Window, take decision: StoredDec
   Desk { window, book: saved, queue, unposted, resumed_with: decision }
 }
 
-// The appeal that was filed with this id, the end of its review window, and its status.
+// The appeal that was filed with this id, the end of its review window, and what came of it.
 pub fn Desk.case(self, id: AppealId) -> read Case? uses nothing { @book.cases.get(id) }
 
 pub fn Desk.status(self, id: AppealId) -> Status? uses nothing { @book.status(id) }
+
+// What to tell the driver. Returns none if the appeal is unknown or waiting, or was closed before
+// there were statements.
+pub fn Desk.statement(self, id: AppealId) -> Statement? uses nothing {
+  claim (result is not none) == (@case(id) is some(case) and case.review is not none)
+  claim if result is some(told) {
+    @case(id) is some(case)
+      and case.review is some(kept)
+      and told.reports(case.appeal, kept, case.cents())
+  }
+
+  // It adds up, and has an adjustment only for a sum below zero or a charge that has been used up.
+  claim if result is some(told) and @case(id) is some(case) {
+    told.sum() + told.adjustment == (case.status.refund()?.cents else 0)
+      and if told.sum() <= 0 { told.refund == 0 } else { told.adjustment <= 0 }
+      and if told.adjustment < 0 {
+        book.refunded_on(@book.cases.values(), case.appeal.trip) >= case.appeal.trip_charge
+      }
+  }
+
+  case = try @case(id)
+  Statement.of(case.appeal, try case.review, case.cents())
+}
+
+// The harm itself: no later appeal, payment or restart changes a statement. Each of a desk's
+// methods continues its book, and a resumed desk has the cases that were saved.
+pub proof fn a_statement_never_changes(earlier: Desk, later: Desk, id: AppealId) {
+  require later.book.continues(earlier.book)
+    or identical(later.book.cases.values(), earlier.book.cases.values())
+  claim if earlier.statement(id) is some(told) { later.statement(id) == told }
+}
 
 // Queues the appeal, and stores its decision. Returns when its review window will end.
 pub fn Desk.file(edit self, take appeal: Appeal, take decision: Decision) -> Moment fails Refusal
