@@ -23,6 +23,7 @@ pub type AppealId = appeal.AppealId
 pub type Case = book.Case
 pub type Cents = appeal.Cents
 pub type Class = appeal.Class
+pub type Findings = review.Findings
 pub type Kilometres = pricing.Kilometres
 pub type Line = statement.Line
 pub type Rate = pricing.Rate
@@ -38,8 +39,9 @@ pub type Status = book.Status
 pub type TripId = appeal.TripId
 pub type Verdict = review.Verdict
 
-// Checks an appeal's roadside images. It may use ports and wait. It gets only one try, so it should
-// return `:inconclusive` if it can't reach the images. A panic counts as `:inconclusive` too.
+// Checks an appeal's roadside images, and returns a verdict on all of it or `:findings` for any of
+// its segments. It may use ports and wait. It gets only one try, so it should return
+// `:inconclusive` if it can't reach the images. A panic counts as `:inconclusive` too.
 pub type Decision = decision.Decision
 
 // How long an appeal waits between being filed and being decided.
@@ -317,8 +319,8 @@ pub fn Desk.wait_until_due(self) -> Bool uses Clock.now, tasks, Timer {
   clock.sleep_until(due) is :woke and not is_canceled()
 }
 
-// Runs the decision of the appeal whose window ended first, and returns its id. An upheld appeal's
-// refund is then owed. Returns none if no window has ended, or if the task has been canceled.
+// Runs the decision of the appeal whose window ended first, and returns its id. Any refund that it
+// brings is then owed. Returns none if no window has ended, or if the task has been canceled.
 pub fn Desk.decide_next(edit self) -> AppealId? uses Clock.now, tasks {
   // One decision runs at most, and only for a waiting appeal whose window has ended.
   claim StoredDecision.run.calls.size <= 1

@@ -35,11 +35,12 @@ test "a decision runs when its window ends, and never again" {
 test "each appeal keeps its own decision, and ties go in the order of filing" {
   runs.keeping(() => {
     var desk = Desk.new(0s)
-    for verdict in Verdict.all {
+    verdicts = [Verdict.upheld, :rejected, :inconclusive]
+    for verdict in verdicts {
       _ = desk.file(car_appeal(AppealId(verdict.name), [segment("a", 10)]), _ => verdict)
     }
 
-    for verdict in Verdict.all { expect desk.decide_next() == AppealId(verdict.name) }
+    for verdict in verdicts { expect desk.decide_next() == AppealId(verdict.name) }
     expect desk.status("upheld") is some(:owed(_))
     expect desk.status("rejected") == :closed(:rejected)
     expect desk.status("inconclusive") == :closed(:inconclusive)
@@ -649,4 +650,44 @@ test "a saved appeal is closed only for the reason that its review gives" {
   // The plain is worth something, so only the trip's charge can have left nothing.
   expect resumes_after_bridge(reviewed(closed(:nothing_to_refund, trip_charge: 2_000), :upheld))
   expect not resumes_after_bridge(reviewed(closed(:nothing_to_refund, trip_charge: 2_001), :upheld))
+}
+
+fn finds(findings: [(SegmentId, Class)]) -> Verdict { :findings(Map.of_pairs(copy findings)) }
+
+// The plain is worth 400 cents as a car, and 200 as a van.
+fn plain_with_van_rate(cents: Cents) -> Case {
+  var case = two_roads("2", ["plain"], cents, trip_charge: 3_000)
+  case.appeal.segments[1].rates["van"] = 20
+  case
+}
+
+test "a saved refund has to be what its findings are worth" {
+  van = finds([("plain", "van")])
+  expect resumes_after_bridge(reviewed(plain_with_van_rate(200), van))
+  expect not resumes_after_bridge(reviewed(plain_with_van_rate(each(199, 201, 400)), van))
+  expect not resumes_after_bridge(reviewed(plain_with_van_rate(200), finds([("plain", "car")])))
+}
+
+test "a saved refund has to be for exactly the segments that were found misread" {
+  segments = [segment("plain", 20), segment("ramp", 0)]
+  ramp_is = each(Class("car"), "truck", "unchecked")
+  found = finds(
+    if ramp_is == "unchecked" { [("plain", "car")] } else { [("plain", "car"), ("ramp", ramp_is)] }
+  )
+  covers_ramp = each(false, true)
+
+  var case = two_roads("2", if covers_ramp { ["plain", "ramp"] } else { ["plain"] }, 400)
+  case.appeal.segments = segments
+  expect resumes_after_bridge(reviewed(case, found, [])) == (covers_ramp == (ramp_is == "car"))
+}
+
+test "saved findings have to be valid, and to lead to the reason that an appeal was closed" {
+  invalid = finds([("plain", "van"), each((SegmentId("ferry"), Class("car")), ("bridge", "van"))])
+  expect not resumes_after_bridge(reviewed(plain_with_van_rate(200), invalid))
+
+  expect resumes_after_bridge(reviewed(closed(:invalid_findings), :inconclusive))
+  expect not resumes_after_bridge(reviewed(closed(:invalid_findings), :rejected))
+  expect resumes_after_bridge(reviewed(closed(:inconclusive), finds([("plain", "truck")])))
+  expect not resumes_after_bridge(reviewed(closed(:rejected), finds([("plain", "truck")])))
+  expect not resumes_after_bridge(reviewed(closed(:nothing_to_refund), finds([("plain", "car")])))
 }

@@ -19,13 +19,13 @@ pub spec fn Refund.fits(self, appeal: Appeal, review: Review) -> Bool {
 
 // Checks a refund that was saved against its appeal.
 pub fn Refund.is_for(self, appeal: Appeal, review: Review) -> Bool {
-  proved require appeal.is_well_formed()
+  proved require appeal.is_well_formed() and review.verdict.fits(appeal)
   claim result == @fits(appeal, review)
 
   @appeal == appeal.id
     and @trip == appeal.trip
     and 0 < @cents <= review.refund_cents(appeal, limit: appeal.trip_charge)
-    and Set.of(appeal.segments.map(segment => segment.id)).has_all(@segments)
+    and appeal.segment_ids().has_all(@segments)
     and appeal.segments.all(segment => @segments.has(segment.id) == review.covers(appeal, segment))
 }
 
@@ -99,7 +99,7 @@ pub spec fn Account.has_settled(self, appeal: Appeal, review: Review, cents: Cen
 
 // Checks a review that was saved, once all of the trip's refunds have been put back.
 pub fn Account.bears_out(self, appeal: Appeal, review: Review, cents: Cents) -> Bool {
-  proved require appeal.is_well_formed()
+  proved require appeal.is_well_formed() and review.verdict.fits(appeal)
   claim result == @has_settled(appeal, review, cents)
 
   review.already_refunded.all((id, by) => @refunded_by.get(id) == by)
@@ -108,7 +108,7 @@ pub fn Account.bears_out(self, appeal: Appeal, review: Review, cents: Cents) -> 
 
 // Records the refund that a review brings. If that comes to nothing, no segment is used up.
 pub fn Account.grant(edit self, appeal: Appeal, review: Review) -> Refund? {
-  proved require appeal.is_well_formed()
+  proved require appeal.is_well_formed() and review.verdict.fits(appeal)
   proved require @has_refunded_just(review.already_refunded, appeal)
   claim (result is none) == ((old self).due_for(appeal, review) == 0)
   claim if result is none { identical(self, old self) }

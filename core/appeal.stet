@@ -73,6 +73,8 @@ pub fn Segment.overcharge(self, claimed: Class) -> Int? {
   pricing.overcharge(try @rates.get(@charged_as), try @rates.get(claimed), @distance)
 }
 
+pub fn Appeal.segment_ids(self) -> Set<SegmentId> { Set.of(@segments.map(segment => segment.id)) }
+
 // Returns the first thing that is wrong with the appeal, taken by itself.
 pub fn Appeal.refusal(self) -> Refusal? {
   claim (result is none) == @is_well_formed()

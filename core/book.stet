@@ -36,8 +36,9 @@ pub fn Case.cents(self) -> Cents {
 // The status is one that the review could have brought.
 pub spec fn Case.follows_review(self) -> Bool {
   review = @review else return @status is :waiting | :closed(_)
-  match @status {
+  review.verdict.fits(@appeal) and match @status {
     :waiting => false
+    :closed(:invalid_findings) => review.verdict is :inconclusive
     :closed(reason) => reason == review.verdict.reason_to_close(@appeal)
     :owed(refund) | :paid(refund) => refund.fits(@appeal, review)
   }
@@ -170,9 +171,12 @@ pub spec fn Book.is_outcome(self, case: Case, verdict: Verdict) -> Bool {
   account = account_of(@accounts, case.appeal.trip)
   review = case.review else return false
   due = account.due_for(case.appeal, review)
-  identical(review.verdict, verdict)
+  is_valid = verdict.fits(case.appeal)
+  identical(review.verdict, if is_valid { verdict } else { :inconclusive })
     and account.has_refunded_just(review.already_refunded, case.appeal)
-    and if due == 0 {
+    and if not is_valid {
+      case.status is :closed(:invalid_findings)
+    } else if due == 0 {
       case.status == :closed(verdict.reason_to_close(case.appeal))
     } else {
       case.status is :owed(refund) and refund.cents == due and refund.fits(case.appeal, review)
@@ -186,10 +190,16 @@ pub fn Book.decide(edit self, id: AppealId, take verdict: Verdict) {
 
   edit case = @cases.get(id) else panic("only an appeal that was filed is decided")
   edit account = @accounts.get_or_insert(case.appeal.trip, Account.new())
-  review = Review { verdict, already_refunded: account.already_refunded(case.appeal) }
+  is_valid = verdict.is_valid_for(case.appeal)
+  review = Review {
+    verdict: if is_valid { verdict } else { :inconclusive },
+    already_refunded: account.already_refunded(case.appeal),
+  }
+
   case.status = match account.grant(case.appeal, review) {
     some(refund) => :owed(refund)
-    none => :closed(review.verdict.reason_to_close(case.appeal))
+    none if is_valid => :closed(review.verdict.reason_to_close(case.appeal))
+    none => :closed(:invalid_findings)
   }
 
   case.review = review

@@ -10,7 +10,7 @@ test "an appeal is due from the moment that its window ends, until it's decided"
   expect not book.is_due("1", noon() - 1us) and book.is_due("1", noon())
   expect not book.is_due("unknown", noon())
 
-  book.decide("1", each(Verdict.all))
+  book.decide("1", each(Verdict.upheld, :rejected, :inconclusive, :findings(Map())))
   expect not book.is_due("1", noon())
 }
 

@@ -205,8 +205,9 @@ fn is_borne_out(case: Case, accounts: Map<TripId, Account>) -> Bool {
 
   if case.appeal.refusal() is not none { return false }
   review = case.review else return case.status is :waiting | :closed(_)
-  follows_review = match case.status {
+  follows_review = review.verdict.is_valid_for(case.appeal) and match case.status {
     :waiting => false
+    :closed(:invalid_findings) => review.verdict is :inconclusive
     :closed(reason) => reason == review.verdict.reason_to_close(case.appeal)
     :owed(refund) | :paid(refund) => refund.is_for(case.appeal, review)
   }

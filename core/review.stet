@@ -2,16 +2,52 @@
 
 import ./appeal { Appeal, AppealId, Cents, Class, Segment, SegmentId }
 
-// What the roadside images showed. `inconclusive` is for when they couldn't be checked.
-pub type Verdict = upheld | rejected | inconclusive
+// The one class that the images show, for each segment that was checked.
+pub type Findings = Map<SegmentId, Class>
 
-pub type ReasonClosed = rejected | inconclusive | nothing_to_refund
+// What the roadside images showed. `inconclusive` is for when they couldn't be checked.
+pub type Verdict = upheld | rejected | inconclusive | findings(Findings)
+
+pub type ReasonClosed = rejected | inconclusive | nothing_to_refund | invalid_findings
+
+// A decision may be reading its verdict from text, and a variant that holds values has no
+// `from_name` of its own.
+pub table Verdict.from_name(name: Str) -> Verdict? uses nothing {
+  "upheld"       => :upheld
+  "rejected"     => :rejected
+  "inconclusive" => :inconclusive
+  else           => none
+}
+
+// Findings may name only the appeal's segments, and each at a class that it can be priced at.
+pub spec fn Verdict.fits(self, appeal: Appeal) -> Bool {
+  :findings(found) = self else return true
+  every id, _ in found { appeal.segments.any(segment => segment.id == id) }
+    and every segment in appeal.segments {
+      if found.get(segment.id) is some(class) { segment.is_priced(class) }
+    }
+}
+
+pub fn Verdict.is_valid_for(self, appeal: Appeal) -> Bool {
+  claim result == @fits(appeal)
+
+  :findings(found) = self else return true
+  named = appeal.segment_ids()
+  found.all((id, _) => named.has(id)) and appeal.segments.all(segment => {
+    class = found.get(segment.id) else return true
+    segment.overcharge(class) is not none
+  })
+}
 
 // The class that the segment should have been charged as, or none if it doesn't count as misread.
 pub fn Verdict.misread_as(self, appeal: Appeal, segment: Segment) -> read Class? {
   match self {
     :upheld => appeal.claimed
     :rejected | :inconclusive => none
+    :findings(found) => {
+      class = try found.get(segment.id)
+      if class == segment.charged_as { none } else { class }
+    }
   }
 }
 
@@ -19,6 +55,7 @@ pub fn Verdict.has_checked(self, segment: Segment) -> Bool {
   match self {
     :upheld | :rejected => true
     :inconclusive => false
+    :findings(found) => found.has(segment.id)
   }
 }
 
@@ -35,7 +72,7 @@ pub fn Verdict.reason_to_close(self, appeal: Appeal) -> ReasonClosed {
 
 // How an appeal was decided. Together with the appeal, it says what each segment came to.
 pub data Review {
-  verdict: Verdict,
+  verdict: Verdict,  // Inconclusive, if the findings were invalid.
   // The appeal's segments that had been refunded by then, and the appeal that refunded each.
   already_refunded: Map<SegmentId, AppealId> = Map(),
 }
@@ -57,7 +94,7 @@ pub spec fn Review.worth(self, appeal: Appeal) -> Int {
 
 // Adds up the covered segments' overcharges, each rounded separately.
 pub fn Review.total(self, appeal: Appeal) -> i128 {
-  proved require appeal.is_well_formed()
+  proved require appeal.is_well_formed() and @verdict.fits(appeal)
   claim result == @worth(appeal)
 
   var total: i128 = 0
@@ -72,7 +109,7 @@ pub fn Review.total(self, appeal: Appeal) -> i128 {
 
 // Keeps the total from 0 to `limit`.
 pub fn Review.refund_cents(self, appeal: Appeal, limit: Cents) -> Cents {
-  proved require appeal.is_well_formed()
+  proved require appeal.is_well_formed() and @verdict.fits(appeal)
   claim result == max(0, min(@worth(appeal), limit))
 
   Int(max(0, min(@total(appeal), i128(limit))))

@@ -31,3 +31,8 @@ test "a refund stops at the limit, even if the sum is more than an Int" {
   huge = [segment("a", farthest, truck: 1000, car: 0), segment("b", farthest, truck: 1000, car: 0)]
   expect upheld_cents(huge, Int.max_value()) == Int.max_value()
 }
+
+test "each verdict that holds no findings can still be read from its name" {
+  verdict = each(Verdict.upheld, :rejected, :inconclusive)
+  expect Verdict.from_name(verdict.name) == verdict and Verdict.from_name("findings") is none
+}

@@ -20,6 +20,8 @@ table Trip   | charge: Int {
   discounted | 620
 }
 
+type Answer = upheld | rejected | inconclusive
+
 // How an inconclusive decision ends. It isn't drawn as a verdict, so that a third are still upheld.
 type Trouble = returns | panics | indexes_out_of_range | panics_in_a_task
 
@@ -28,7 +30,7 @@ data Filing {
   is_charge_corrected: Bool,
   roads: Set<Road>,
   is_van: Bool,
-  verdict: Verdict,
+  verdict: Answer,
   trouble: Trouble,
 }
 
@@ -156,12 +158,13 @@ FakeImages is Images {
 
 fn check_images(appeal: Appeal) -> Verdict {
   filing = Images.check(appeal.id)
-  if filing.verdict is not :inconclusive { return filing.verdict }
+  if filing.verdict is :upheld { return :upheld }
+  if filing.verdict is :rejected { return :rejected }
 
   match filing.trouble {
     :returns => :inconclusive
     :panics => panic("the image is damaged")
-    :indexes_out_of_range => Verdict.all[appeal.trip_charge]
+    :indexes_out_of_range => [Verdict.upheld][appeal.trip_charge]
     :panics_in_a_task => {
       tasks.each_index(1, _ => panic("the image is damaged"))
       :upheld

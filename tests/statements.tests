@@ -59,6 +59,12 @@ fn restart(edit desk: Desk) {
   desk = Desk.resume(desk.save(), 0s, _ => panic("nothing waits"))
 }
 
+fn finds(findings: [(SegmentId, Class)]) -> Verdict { :findings(Map.of_pairs(copy findings)) }
+
+fn finds_all(class: Class) -> Verdict {
+  finds([("bridge", class), ("plain", class), ("tunnel", class)])
+}
+
 test "a waiting or unknown appeal has no statement" {
   runs.keeping(() => {
     var desk = Desk.new(0s)
@@ -97,6 +103,165 @@ test "an upheld appeal uses up even a segment that was charged as the claimed cl
     restart(edit desk)
     expect desk.statement("A") == upheld
     owes(desk, "A", 553, ["bridge", "plain", "tunnel"])
+  })
+}
+
+test "a refund is at the class found, and its statement outlasts payment and a restart" {
+  runs.keeping(() => {
+    var desk = Desk.new(0s)
+    first = decide(edit desk, appeal("A"), finds_all("van"))
+    says(first, [:misread("van", 163), :misread("van", 424), :misread("van", 188)], 775)
+    owes(desk, "A", 775, ["bridge", "plain", "tunnel"])
+
+    expect desk.post_refunds(_ => :posted) == 0 and desk.statement("A") == first
+    restart(edit desk)
+    expect desk.statement("A") == first
+  })
+}
+
+test "a segment that was charged correctly, or wasn't checked, can be appealed again" {
+  runs.keeping(() => {
+    var desk = Desk.new(0s)
+    first = decide(edit desk, appeal("A"), finds([("bridge", "car"), ("plain", "truck")]))
+    says(first, [:misread("car", 253), :charged_correctly, :not_checked], 253)
+    owes(desk, "A", 253, ["bridge"])
+
+    second = decide(edit desk, appeal("B"), :upheld)
+    says(second, [:already_refunded("A"), :misread("car", 605), :misread("car", 300)], 905)
+    owes(desk, "B", 905, ["plain", "tunnel"])
+    expect desk.statement("A") == first
+
+    restart(edit desk)
+    expect desk.statement("A") == first and desk.statement("B") == second
+  })
+}
+
+test "with nothing misread, an appeal is rejected only if every segment was checked" {
+  runs.keeping(() => {
+    var desk = Desk.new(0s)
+    says(decide(edit desk, appeal("A"), finds_all("truck")), [Ruling.charged_correctly; 3], 0)
+    expect desk.status("A") == :closed(:rejected)
+
+    partly = decide(edit desk, appeal("B"), finds([("bridge", "truck")]))
+    says(partly, [:charged_correctly, :not_checked, :not_checked], 0)
+    says(decide(edit desk, appeal("C"), finds([])), [Ruling.not_checked; 3], 0)
+    expect desk.status("B") == :closed(:inconclusive) and desk.status("C") == :closed(:inconclusive)
+
+    _ = decide(edit desk, appeal("D"), :upheld)
+    owes(desk, "D", 1_158, ["bridge", "plain", "tunnel"])
+  })
+}
+
+test "a dearer class lowers the sum, and its segment is used up only if there's a refund" {
+  runs.keeping(() => {
+    var desk = Desk.new(0s)
+    first = decide(edit desk, appeal("A"), finds([("bridge", "car"), ("plain", "coach")]))
+    says(first, [:misread("car", 253), :misread("coach", -302), :not_checked], 0, adjustment: 49)
+    expect desk.status("A") == :closed(:nothing_to_refund)
+
+    second = decide(edit desk, appeal("B"), finds([("bridge", "motorcycle"), ("tunnel", "coach")]))
+    says(second, [:misread("motorcycle", 300), :not_checked, :misread("coach", -151)], 149)
+    owes(desk, "B", 149, ["bridge", "tunnel"])
+
+    _ = decide(edit desk, appeal("C"), :upheld)
+    owes(desk, "C", 605, ["plain"])
+  })
+}
+
+test "the trip's charge cuts what findings are worth" {
+  runs.keeping(() => {
+    var desk = Desk.new(0s)
+    _ = decide(edit desk, appeal("A", trip_charge: 700), finds([("plain", "van")]))
+    owes(desk, "A", 424, ["plain"])
+
+    cut = decide(edit desk, appeal("B", trip_charge: 700), finds_all("car"))
+    says(
+      cut,
+      [:misread("car", 253), :already_refunded("A"), :misread("car", 300)],
+      276,
+      adjustment: -277,
+    )
+    owes(desk, "B", 276, ["bridge", "tunnel"])
+
+    rejected = decide(edit desk, appeal("C", trip_charge: 700), :rejected)
+    says(rejected, [:already_refunded("B"), :already_refunded("A"), :already_refunded("B")], 0)
+  })
+}
+
+test "what was found on a refunded segment still decides why an appeal is closed" {
+  runs.keeping(() => {
+    var desk = Desk.new(0s)
+    _ = decide(edit desk, appeal("A"), finds([("bridge", "car")]))
+    rest = [(SegmentId("plain"), Class("truck")), ("tunnel", "truck")]
+    _ = decide(edit desk, appeal("B"), finds(rest + [("bridge", "van")]))
+    _ = decide(edit desk, appeal("C"), finds(rest + [("bridge", "truck")]))
+    _ = decide(edit desk, appeal("D"), finds(rest))
+
+    restart(edit desk)
+    expect desk.status("B") == :closed(:nothing_to_refund)
+    expect desk.status("C") == :closed(:rejected) and desk.status("D") == :closed(:inconclusive)
+    for id in [AppealId("B"), "C", "D"] {
+      says(
+        statement_of(desk, id),
+        [:already_refunded("A"), :charged_correctly, :charged_correctly],
+        0,
+      )
+    }
+  })
+}
+
+test "invalid findings, like a panic, check nothing and use up nothing" {
+  sim.allow_panics(1)
+  runs.keeping(() => {
+    var desk = Desk.new(0s)
+    _ = decide(edit desk, appeal("A"), finds([("bridge", "car"), ("tunnel", "motorcycle")]))
+    _ = decide(edit desk, appeal("B"), finds([("bridge", "car"), ("ferry", "car")]))
+    _ = desk.file(appeal("C"), _ => panic("the image is damaged"))
+    expect desk.decide_next() == "C" and desk.status("C") == :closed(:inconclusive)
+    expect desk.status("A") == :closed(:invalid_findings)
+    expect desk.status("B") == :closed(:invalid_findings)
+
+    _ = decide(edit desk, appeal("D"), :upheld)
+    owes(desk, "D", 1_158, ["bridge", "plain", "tunnel"])
+    for id in [AppealId("A"), "B", "C"] { says(statement_of(desk, id), [Ruling.not_checked; 3], 0) }
+  })
+}
+
+test "findings that can't be priced are invalid, even on a segment that was already refunded" {
+  var filed = appeal("A")
+  rates = [(Class("truck"), Rate(2_000)), ("car", 1_999), ("bicycle", 0), ("crane", 4_000)]
+  filed.segments[0] = road("bridge", Kilometres.units(Int.max_value()), rates)
+  runs.keeping(() => {
+    var desk = Desk.new(0s)
+    expect decide(edit desk, Appeal { ..filed, trip_charge: 1 }, finds([("bridge", "car")])).refund
+      == 1
+
+    found = finds([("bridge", each(Class("bicycle"), "crane", "van")), ("plain", "car")])
+    invalid = decide(edit desk, Appeal { ..filed, id: "B" }, found)
+    says(invalid, [:already_refunded("A"), :not_checked, :not_checked], 0)
+    expect desk.status("B") == :closed(:invalid_findings)
+  })
+}
+
+test "a resumed decision may answer with findings" {
+  runs.keeping(() => {
+    var desk = Desk.new(0s)
+    for id in [AppealId("A"), "B"] { _ = desk.file(appeal(id), _ => :rejected) }
+    desk = Desk.resume(desk.save(), 0s, filed => {
+      if filed.id == "A" { finds([("tunnel", "van")]) } else { finds_all("car") }
+    })
+
+    expect desk.decide_next() == "A" and desk.decide_next() == "B"
+    owes(desk, "A", 188, ["tunnel"])
+    owes(desk, "B", 858, ["bridge", "plain"])
+
+    var sent = List<Text>()
+    _ = desk.post_refunds(refund => {
+      sent.push("{refund.appeal}: {refund.cents} for {refund.segments.keys().map(Text).join(", ")}")
+      :posted
+    })
+
+    expect sent == ["A: 188 for tunnel", "B: 858 for bridge, plain"]
   })
 }
 
@@ -146,7 +311,7 @@ const four_appeals: [u8] = embed "../golden/four_appeals.bytes"
 
 test "in an older save, a refunded appeal has an upheld one's statement, and a closed one has none" {
   runs.keeping(() => {
-    var desk = Desk.resume(four_appeals, 0s, _ => :upheld)
+    var desk = Desk.resume(four_appeals, 0s, _ => finds_all("van"))
     expect desk.statement("D") is none and desk.decide_next() == "D"
     for _ in 0..2 {
       says(statement_of(desk, "A"), [:misread("car", 253)], 253)
@@ -158,7 +323,7 @@ test "in an older save, a refunded appeal has an upheld one's statement, and a c
       expect desk.status("A") is some(:paid(_))
       owes(desk, "B", 905, ["plain", "tunnel"])
       expect desk.status("C") == :closed(:rejected) and desk.statement("C") is none
-      owes(desk, "D", 1_158, ["bridge", "plain", "tunnel"])
+      owes(desk, "D", 775, ["bridge", "plain", "tunnel"])
       restart(edit desk)
     }
   })
