@@ -1,7 +1,8 @@
 // Runs generated steps on a Desk and on a plain list that is written from the spec alone.
 
 import appeals {
-  Appeal, AppealId, Class, Desk, Kilometres, Payments, Rate, Segment, SegmentId, TripId, Verdict,
+  Appeal, AppealId, Class, Desk, Kilometres, Payments, Rate, ReasonClosed, Ruling, Segment,
+  SegmentId, TripId, Verdict,
 }
 import clock
 import runs
@@ -20,9 +21,22 @@ table Trip   | charge: Int {
   discounted | 620
 }
 
-type Answer = upheld | rejected | inconclusive
+// No road has a rate for a tractor.
+type Vehicle = car | van | truck | tractor
 
-// How an inconclusive decision ends. It isn't drawn as a verdict, so that a third are still upheld.
+fn Road.rate(self, vehicle: Vehicle) -> Int? {
+  match vehicle {
+    :car => @car
+    :van => @van
+    :truck => @truck
+    :tractor => none
+  }
+}
+
+// Most `careless` findings are invalid, so `careful` ones leave out whatever would make them so.
+type Answer = upheld | rejected | inconclusive | careful | careless
+
+// How an inconclusive decision ends. It isn't drawn as an answer, so that enough are refunded.
 type Trouble = returns | panics | indexes_out_of_range | panics_in_a_task
 
 data Filing {
@@ -30,12 +44,30 @@ data Filing {
   is_charge_corrected: Bool,
   roads: Set<Road>,
   is_van: Bool,
-  verdict: Answer,
+  answer: Answer,
+  seen: Map<Road, Vehicle>,
   trouble: Trouble,
 }
 
 fn Filing.charge(self) -> Int {
   if @is_charge_corrected { @trip.charge / 4 } else { @trip.charge }
+}
+
+fn Filing.is_valid(self, road: Road, found: Vehicle) -> Bool {
+  @roads.has(road) and road.rate(found) is not none
+}
+
+// What the answer counts as having found on each road.
+fn Filing.found(self) -> Map<Road, Vehicle> {
+  match @answer {
+    :upheld => Map.of(@roads.keys(), road => (road, if @is_van { Vehicle.van } else { :car }))
+    :rejected => Map.of(@roads.keys(), road => (road, Vehicle.truck))
+    :inconclusive => Map()
+    :careful => Map.of_pairs(
+      @seen.map((road, found) => (road, found)).filter(((road, found)) => @is_valid(road, found))
+    )
+    :careless => @seen
+  }
 }
 
 type WindowHours = Int where 0 <= it <= 3
@@ -57,6 +89,9 @@ data Entry {
   filing: Filing,
   due_at_hour: Int,
   is_decided: Bool = false,
+  closed: ReasonClosed? = none,
+  lines: List<Ruling> = [],
+  adjustment: Int = 0,
   refunded: List<Road> = [],
   cents: Int = 0,
   is_paid: Bool = false,
@@ -98,23 +133,49 @@ fn next_in_line(entries: [Entry]) -> Int? {
   next
 }
 
-fn uphold(edit entries: List<Entry>, at: Int) {
+fn overcharge(road: Road, found: Vehicle) -> Int {
+  difference = road.truck - (road.rate(found) else panic("the findings are valid"))
+  exact = F64(difference * road.metres) / 1000.0
+  (exact + 0.5).floor().to_int() else panic("these are small")
+}
+
+fn decided(entries: [Entry], at: Int) -> Entry {
+  var entry = Entry { ..entries[at], is_decided: true }
   filing = entries[at].filing
-  same_trip = entries.filter(entry => entry.filing.trip == filing.trip)
-  roads = filing.roads.keys().filter(road => not same_trip.any(entry => entry.refunded.has(road)))
+  is_valid = filing.found().all((road, vehicle) => filing.is_valid(road, vehicle))
+  found = if is_valid { filing.found() } else { Map() }
 
-  var sum = 0
-  for road in roads {
-    difference = road.truck - if filing.is_van { road.van } else { road.car }
-    exact = F64(difference * road.metres) / 1000.0
-    sum += (exact + 0.5).floor().to_int() else panic("these are small")
+  var sum = 0, misread = List<Road>()
+  for road in filing.roads {
+    earlier =
+      entries.find_where(other => other.filing.trip == filing.trip and other.refunded.has(road))
+    entry.lines.push(match (earlier, found.get(road)) {
+      (some(other), _) => :already_refunded(id_at(other))
+      (none, none) => :not_checked
+      (none, some(:truck)) => :charged_correctly
+      (none, some(vehicle)) => {
+        sum += overcharge(road, vehicle)
+        misread.push(road)
+        :misread(Class(vehicle.name), overcharge(road, vehicle))
+      }
+    })
   }
 
-  cents = min(sum, filing.charge() - same_trip.sum(entry => entry.cents))
-  if cents > 0 {
-    entries[at].cents = cents
-    entries[at].refunded = roads
+  refunded = entries.filter(other => other.filing.trip == filing.trip).sum(other => other.cents)
+  left = max(0, filing.charge() - refunded)
+  entry.adjustment = if sum < 0 { -sum } else if sum > left { left - sum } else { 0 }
+  entry.cents = sum + entry.adjustment
+  if entry.cents > 0 {
+    entry.refunded = misread
+  } else if not is_valid {
+    entry.closed = :invalid_findings
+  } else if found.any((_, vehicle) => vehicle is not :truck) {
+    entry.closed = :nothing_to_refund
+  } else {
+    entry.closed = if found.size == filing.roads.size { :rejected } else { :inconclusive }
   }
+
+  entry
 }
 
 fn appeal_for(at: Int, filing: Filing) -> Appeal {
@@ -158,10 +219,17 @@ FakeImages is Images {
 
 fn check_images(appeal: Appeal) -> Verdict {
   filing = Images.check(appeal.id)
-  if filing.verdict is :upheld { return :upheld }
-  if filing.verdict is :rejected { return :rejected }
+  match filing.answer {
+    :upheld => :upheld
+    :rejected => :rejected
+    :inconclusive => give_up(appeal, filing.trouble)
+    :careful | :careless => :findings(Map.of_pairs(filing.found()
+      .map((road, vehicle) => { (SegmentId(road.name), Class(vehicle.name)) })))
+  }
+}
 
-  match filing.trouble {
+fn give_up(appeal: Appeal, trouble: Trouble) -> Verdict {
+  match trouble {
     :returns => :inconclusive
     :panics => panic("the image is damaged")
     :indexes_out_of_range => [Verdict.upheld][appeal.trip_charge]
@@ -178,7 +246,7 @@ fn compare(steps: [Step]) {
   var desk = Desk.new(2h), entries = List<Entry>(), hour = 0, window = 2, posted = 0
   var line = List<Int>()  // The entries that are owed, in the order that they'll be sent.
   sim.allow_panics(steps.count(step => {
-    step is :file(filing) and filing.verdict is :inconclusive and filing.trouble is not :returns
+    step is :file(filing) and filing.answer is :inconclusive and filing.trouble is not :returns
   }))
 
   start = Clock.now()
@@ -209,8 +277,7 @@ fn compare(steps: [Step]) {
 
         expect desk.decide_next() == due.map(id_at)
         if due is some(at) {
-          entries[at].is_decided = true
-          if entries[at].filing.verdict == :upheld { uphold(edit entries, at) }
+          entries[at] = decided(entries, at)
           if entries[at].is_owed() { line.push(at) }
         }
       }
@@ -257,10 +324,16 @@ fn compare(steps: [Step]) {
     for at, entry in entries {
       status = desk.status(id_at(at)) else panic("an appeal was lost")
       expect (status is :waiting) == not entry.is_decided
-      expect (status is :closed(:inconclusive))
-        == (entry.is_decided and entry.filing.verdict is :inconclusive)
+      expect (if status is :closed(reason) { reason } else { none }) == entry.closed
       expect (status is :paid(_)) == entry.is_paid
       expect (status.refund()?.cents else 0) == entry.cents
+      expect (status.refund()?.segments else Set())
+        == Set.of(entry.refunded.map(road => SegmentId(road.name)))
+
+      expect (desk.statement(id_at(at)) is not none) == entry.is_decided
+      statement = desk.statement(id_at(at)) else continue
+      expect statement.lines.map(told => told.ruling) == entry.lines
+      expect statement.adjustment == entry.adjustment and statement.refund == entry.cents
     }
   }
 }
