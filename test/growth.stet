@@ -1,10 +1,10 @@
 // Checks that a backlog's time goes by its size, however it's split into trips and appeals.
 
-import appeals { Appeal, AppealId, Class, Desk, Rate, Segment, SegmentId, TripId }
+import appeals { Appeal, AppealId, Class, Desk, Rate, Segment, SegmentId, TripId, Verdict }
 import runs
 import tasks
 
-data Shape { trips: Size, appeals_per_trip: Size, segments_per_appeal: Size }
+data Shape { trips: Size, appeals_per_trip: Size, segments_per_appeal: Size, has_findings: Bool }
 
 const segment_count = 125_000
 
@@ -22,8 +22,12 @@ fn appeal(trip: Int, number: Int, shape: Shape) -> Appeal {
   Appeal { id, trip: TripId("{trip}"), trip_charge: 300 * segment_count, segments, claimed: "car" }
 }
 
-// Returns the cents that were paid.
-fn refund_backlog(shape: Shape) -> Int {
+fn find_cars(filed: Appeal) -> Verdict {
+  :findings(Map.of(filed.segments, segment => (segment.id, Class("car"))))
+}
+
+// Returns the cents that were paid, and what the statements say was refunded.
+fn refund_backlog(shape: Shape) -> (Int, Int) {
   var desk = Desk.new(0s)
   for trip in 0..shape.trips {
     for number in 0..shape.appeals_per_trip {
@@ -31,8 +35,18 @@ fn refund_backlog(shape: Shape) -> Int {
     }
   }
 
-  desk = Desk.resume(desk.save(), 0s, _ => :upheld)
-  while desk.wait_until_due() { _ = desk.decide_next() }
+  desk = Desk.resume(desk.save(), 0s, filed => if shape.has_findings {
+    find_cars(filed)
+  } else {
+    :upheld
+  })
+
+  var stated = 0
+  while desk.wait_until_due() {
+    id = desk.decide_next() else continue
+    stated += (desk.statement(id) else panic("a decided appeal has a statement")).refund
+  }
+
   desk = Desk.resume(desk.save(), 0s, _ => :upheld)
 
   var paid = 0
@@ -41,18 +55,18 @@ fn refund_backlog(shape: Shape) -> Int {
     :posted
   })
 
-  paid
+  (paid, stated)
 }
 
 fn is_refunded_in_time(shape: Shape) -> Bool {
   limits = tasks.Limits { cpu: :total(cpu_limit) }
-  paid = tasks.isolated(limits, () => runs.keeping(() => refund_backlog(shape))) catch e {
+  (paid, stated) = tasks.isolated(limits, () => runs.keeping(() => refund_backlog(shape))) catch e {
     Console.print("{shape}: {e}")
     return false
   }
 
   Console.print("{shape}: paid {paid} cents")
-  paid == 200 * segment_count
+  paid == 200 * segment_count and stated == paid
 }
 
 fn main() -> u8 {
@@ -61,8 +75,9 @@ fn main() -> u8 {
     for appeals_per_trip in counts {
       segments_per_appeal = segment_count / (trips * appeals_per_trip)
       if segments_per_appeal == 0 { continue }
-      if not is_refunded_in_time(Shape { trips, appeals_per_trip, segments_per_appeal }) {
-        return 1
+      for has_findings in [false, true] {
+        shape = Shape { trips, appeals_per_trip, segments_per_appeal, has_findings }
+        if not is_refunded_in_time(shape) { return 1 }
       }
     }
   }

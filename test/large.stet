@@ -1,6 +1,6 @@
 // Takes a large backlog, and one very long trip, from filing through a restart to payment.
 
-import appeals { Appeal, AppealId, Class, Desk, Rate, Segment, SegmentId, TripId }
+import appeals { Appeal, AppealId, Class, Desk, Rate, Segment, SegmentId, TripId, Verdict }
 import runs
 
 // Each segment is worth 200 cents.
@@ -14,6 +14,10 @@ fn appeal(id: Str, trip: Str, segment_count: Size) -> Appeal {
   Appeal { id: AppealId(id), trip: TripId(trip), trip_charge, segments, claimed: "car" }
 }
 
+fn find_cars(filed: Appeal) -> Verdict {
+  :findings(Map.of(filed.segments, segment => (segment.id, Class("car"))))
+}
+
 fn refund_backlog(trip_count: Size, long_trip_segments: Size) -> Int {
   // Every trip is appealed twice.
   var desk = Desk.new(0s)
@@ -25,7 +29,7 @@ fn refund_backlog(trip_count: Size, long_trip_segments: Size) -> Int {
   }
 
   for _ in 0..trip_count { _ = desk.decide_next() }
-  desk = Desk.resume(desk.save(), 0s, _ => :upheld)
+  desk = Desk.resume(desk.save(), 0s, find_cars)
 
   var paid = 0
   while desk.wait_until_due() {
@@ -34,6 +38,13 @@ fn refund_backlog(trip_count: Size, long_trip_segments: Size) -> Int {
       paid += refund.cents
       :posted
     })
+  }
+
+  // The second appeal's statement prints a line for each segment that the first one had refunded.
+  desk = Desk.resume(desk.save(), 0s, find_cars)
+  statement = desk.statement("long/1") else panic("a decided appeal has a statement")
+  if "{statement}".count("already refunded by appeal long/0") != long_trip_segments {
+    panic("a statement lost a line")
   }
 
   paid
