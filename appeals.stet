@@ -251,7 +251,7 @@ pub fn Desk.statement(self, id: AppealId) -> Statement? uses nothing {
   }
 
   case = try @case(id)
-  Statement.of(case.appeal, try case.review, case.cents())
+  statement.write(case.appeal, try case.review, case.cents())
 }
 
 // The harm itself: no later appeal, payment or restart changes a statement. Each of a desk's
@@ -336,6 +336,7 @@ pub fn Desk.decide_next(edit self) -> AppealId? uses Clock.now, tasks {
     result == appeal.id
       and identical((old self).case(appeal.id)?.appeal, appeal)
       and @case(appeal.id) is some(case)
+      and case.status is not :waiting
       and (old @book).is_outcome(case, verdict)
   }
 
@@ -463,6 +464,17 @@ pub fn Desk.post_refunds(edit self, send: fn(Refund) -> Payments.post) -> Size u
     }
 
     proof turn_leaves_the_rest(line, turn, earlier, @book)
+  }
+
+  // These keep the proof of which refunds are paid quick, too.
+  spec sent_count = send_refund.calls.size
+  prove every id, was in old @book.cases {
+    if was.status is :owed(_) { line.has(id) and @status(id) is some(:owed(_) | :paid(_)) }
+  }
+
+  prove every id in line[sent_count..] { @book.is_owed(id) and not line[..sent_count].has(id) }
+  prove every id in line {
+    @book.is_owed(id) != any send_refund(sent, _) returned :posted { sent.appeal == id }
   }
 
   @unposted.size

@@ -11,22 +11,18 @@ pub spec fn Refund.fits(self, appeal: Appeal, review: Review) -> Bool {
   @appeal == appeal.id
     and @trip == appeal.trip
     and 0 < @cents <= min(review.worth(appeal), appeal.trip_charge)
-    and every id in @segments { appeal.segments.any(segment => segment.id == id) }
-    and every segment in appeal.segments {
-      @segments.has(segment.id) == review.covers(appeal, segment)
-    }
+    and every id: SegmentId { @segments.has(id) == review.covers(appeal, id) }
 }
 
 // Checks a refund that was saved against its appeal.
-pub fn Refund.is_for(self, appeal: Appeal, review: Review) -> Bool {
+internal fn Refund.is_for(self, appeal: Appeal, review: Review) -> Bool {
   proved require appeal.is_well_formed() and review.verdict.fits(appeal)
   claim result == @fits(appeal, review)
 
   @appeal == appeal.id
     and @trip == appeal.trip
     and 0 < @cents <= review.refund_cents(appeal, limit: appeal.trip_charge)
-    and appeal.segment_ids().has_all(@segments)
-    and appeal.segments.all(segment => @segments.has(segment.id) == review.covers(appeal, segment))
+    and @segments == review.covered(appeal)
 }
 
 pub type Account {
@@ -106,6 +102,11 @@ pub fn Account.bears_out(self, appeal: Appeal, review: Review, cents: Cents) -> 
     and (cents >= review.total(appeal) or @total >= appeal.trip_charge)
 }
 
+// Nothing that had been refunded has been taken back.
+pub spec fn Account.continues(self, earlier: Account) -> Bool {
+  @total >= earlier.total and every id, by in earlier.refunded_by { @refunded_by.get(id) == by }
+}
+
 // Records the refund that a review brings. If that comes to nothing, no segment is used up.
 pub fn Account.grant(edit self, appeal: Appeal, review: Review) -> Refund? {
   proved require appeal.is_well_formed() and review.verdict.fits(appeal)
@@ -119,19 +120,14 @@ pub fn Account.grant(edit self, appeal: Appeal, review: Review) -> Refund? {
       and @charge == appeal.trip_charge
   }
 
-  claim @has_settled(appeal, review, result?.cents else 0)
+  claim @continues(old self) and @has_settled(appeal, review, result?.cents else 0)
 
   if @total >= appeal.trip_charge { return none }
 
   cents = review.refund_cents(appeal, limit: appeal.trip_charge - @total)
   if cents == 0 { return none }
 
-  var segments = Set<SegmentId>()
-  for segment in appeal.segments {
-    if review.covers(appeal, segment) { _ = segments.add(segment.id) }
-  }
-
-  refund = Refund { appeal: appeal.id, trip: appeal.trip, segments, cents }
+  refund = Refund { appeal: appeal.id, trip: appeal.trip, segments: review.covered(appeal), cents }
   @add(refund, appeal.trip_charge)
   refund
 }
@@ -158,6 +154,7 @@ fn Account.add(edit self, take refund: Refund, charge: Cents) {
   proved require @total + refund.cents <= charge
   proved require every id in refund.segments { not @has_refunded(id) }
   claim identical(@refunds, old @refunds + [refund]) and @charge == charge
+  claim @continues(old self)
 
   @charge = charge
   @total += refund.cents

@@ -66,14 +66,12 @@ pub spec fn Appeal.is_well_formed(self) -> Bool {
     }
 }
 
-pub fn Segment.overcharge(self, claimed: Class) -> Int? {
+internal fn Segment.overcharge(self, claimed: Class) -> Int? {
   claim (result is not none) == @is_priced(claimed)
   claim if result is some(cents) { cents == @worth(claimed) }
 
   pricing.overcharge(try @rates.get(@charged_as), try @rates.get(claimed), @distance)
 }
-
-pub fn Appeal.segment_ids(self) -> Set<SegmentId> { Set.of(@segments.map(segment => segment.id)) }
 
 // Returns the first thing that is wrong with the appeal, taken by itself.
 pub fn Appeal.refusal(self) -> Refusal? {

@@ -3,8 +3,8 @@
 part rebuilding
 
 import ./account { Account, Refund }
-import ./appeal { Appeal, AppealId, Cents, Refusal, SegmentId, TripId }
-import ./review { ReasonClosed, Review, Verdict }
+import ./appeal { Appeal, AppealId, Cents, Refusal, Segment, SegmentId, TripId }
+import ./review { Findings, ReasonClosed, Review, Verdict }
 
 pub type Status = waiting | closed(ReasonClosed) | owed(Refund) | paid(Refund)
 
@@ -35,6 +35,7 @@ pub fn Case.cents(self) -> Cents {
 
 // The status is one that the review could have brought.
 pub spec fn Case.follows_review(self) -> Bool {
+  opaque
   review = @review else return @status is :waiting | :closed(_)
   review.verdict.fits(@appeal) and match @status {
     :waiting => false
@@ -49,6 +50,7 @@ spec fn account_of(accounts: Map<TripId, Account>, trip: TripId) -> Account {
 }
 
 spec fn Case.is_settled_by(self, accounts: Map<TripId, Account>) -> Bool {
+  opaque
   review = @review else return true
   account_of(accounts, @appeal.trip).has_settled(@appeal, review, @cents())
 }
@@ -166,44 +168,87 @@ pub fn Book.file(edit self, take appeal: Appeal, review_ends: Moment) fails Refu
   @cases[appeal.id] = Case { appeal, review_ends, status: :waiting }
 }
 
-// Whether the case is what the verdict should make of its appeal, given the refunds so far.
-pub spec fn Book.is_outcome(self, case: Case, verdict: Verdict) -> Bool {
-  account = account_of(@accounts, case.appeal.trip)
-  review = case.review else return false
-  due = account.due_for(case.appeal, review)
-  is_valid = verdict.fits(case.appeal)
+// Whether the case is what the verdict should make of its appeal, given its trip's refunds so far.
+spec fn Case.is_outcome(self, verdict: Verdict, account: Account) -> Bool {
+  opaque
+  review = @review else return false
+  due = account.due_for(@appeal, review)
+  is_valid = verdict.fits(@appeal)
   identical(review.verdict, if is_valid { verdict } else { :inconclusive })
-    and account.has_refunded_just(review.already_refunded, case.appeal)
+    and account.has_refunded_just(review.already_refunded, @appeal)
     and if not is_valid {
-      case.status is :closed(:invalid_findings)
+      @status is :closed(:invalid_findings)
     } else if due == 0 {
-      case.status == :closed(verdict.reason_to_close(case.appeal))
+      @status == :closed(verdict.reason_to_close(@appeal))
     } else {
-      case.status is :owed(refund) and refund.cents == due and refund.fits(case.appeal, review)
+      @status is :owed(refund) and refund.cents == due and refund.fits(@appeal, review)
     }
+}
+
+pub spec fn Book.is_outcome(self, case: Case, verdict: Verdict) -> Bool {
+  case.is_outcome(verdict, account_of(@accounts, case.appeal.trip))
+}
+
+fn Case.decide(edit self, take verdict: Verdict, edit account: Account) {
+  proved require @appeal.is_well_formed()
+  claim @is_outcome(verdict, old account) and @follows_review() and @status is :closed(_) | :owed(_)
+  claim identical(@appeal, old @appeal) and @review_ends == old @review_ends
+  claim @review is some(review) and account.has_settled(@appeal, review, @cents())
+  claim account.continues(old account)
+  claim if @status.refund() is some(refund) {
+    refund.appeal == @appeal.id
+      and refund.trip == @appeal.trip
+      and identical(account.refunds, old account.refunds + [refund])
+      and account.total == old account.total + refund.cents
+      and account.charge == @appeal.trip_charge
+  } else {
+    identical(account, old account)
+  }
+
+  // The harm itself: a segment that wasn't checked isn't used up, so it can still be appealed.
+  claim every id: SegmentId {
+    if verdict is :inconclusive or (verdict is :findings(found) and not found.has(id)) {
+      account.has_refunded(id) == (old account).has_refunded(id)
+    }
+  }
+
+  already_refunded = account.already_refunded(@appeal)
+  if not verdict.is_valid_for(@appeal) {
+    @status = :closed(:invalid_findings)
+    @review = Review { verdict: :inconclusive, already_refunded }
+    return
+  }
+
+  review = Review { verdict, already_refunded }
+  @status = match account.grant(@appeal, review) {
+    some(refund) => :owed(refund)
+    none => :closed(review.verdict.reason_to_close(@appeal))
+  }
+
+  @review = review
 }
 
 pub fn Book.decide(edit self, id: AppealId, take verdict: Verdict) {
   proved require @status(id) is some(:waiting)
   claim @cases.get(id) is some(case) and (old self).is_outcome(case, verdict)
+  claim @status(id) is some(:closed(_) | :owed(_))
   claim @differs_only_at(old self, id)
 
   edit case = @cases.get(id) else panic("only an appeal that was filed is decided")
-  edit account = @accounts.get_or_insert(case.appeal.trip, Account.new())
-  is_valid = verdict.is_valid_for(case.appeal)
-  review = Review {
-    verdict: if is_valid { verdict } else { :inconclusive },
-    already_refunded: account.already_refunded(case.appeal),
+  case.decide(verdict, edit @accounts.get_or_insert(case.appeal.trip, Account.new()))
+
+  prove @cases.get(id) is some(decided) and every trip: TripId {
+    refunded_on(@cases.values(), trip)
+        == refunded_on((old @cases).values(), trip) + decided.cents_on(trip)
+      and (@accounts.get(trip)?.total else 0)
+        == ((old @accounts).get(trip)?.total else 0) + decided.cents_on(trip)
   }
 
-  case.status = match account.grant(case.appeal, review) {
-    some(refund) => :owed(refund)
-    none if is_valid => :closed(review.verdict.reason_to_close(case.appeal))
-    none => :closed(:invalid_findings)
+  prove every trip: TripId {
+    account_of(@accounts, trip).continues(account_of(old @accounts, trip))
   }
 
-  case.review = review
-
+  prove @cases.get(id) is some(decided) and decided.is_settled_by(@accounts)
   prove @cases.get(id) is some(decided) and @cases.values().has(decided)
   prove every trip: TripId, charge: Cents {
     if names_charge((old @cases).values(), trip, charge) {
@@ -242,4 +287,31 @@ pub proof fn no_trip_gets_more_than_it_was_charged(book: Book, trip: TripId, cha
   }
 
   claim refunded_on(book.cases.values(), trip) <= charged
+}
+
+// The harm itself: findings never get a segment refunded at any class but the one that they name.
+pub proof fn only_what_was_found_is_refunded(book: Book, id: AppealId, found: Findings) {
+  claim if book.cases.get(id) is some(case)
+      and case.status.refund() is some(refund)
+      and case.review is some(review)
+      and identical(review.verdict, :findings(found)) {
+    every segment in refund.segments { found.has(segment) }
+      and refund.cents
+        <= case.appeal.segments.sum(segment => worth_as_found(segment, refund, found))
+  }
+
+  case = book.cases.get(id) else return
+  refund = case.status.refund() else return
+  review = case.review else return
+  if identical(review.verdict, :findings(found)) {
+    prove refund.fits(case.appeal, review)
+    prove every segment in case.appeal.segments {
+      review.worth_of(case.appeal, segment) == worth_as_found(segment, refund, found)
+    }
+  }
+}
+
+spec fn worth_as_found(segment: Segment, refund: Refund, found: Findings) -> Int {
+  class = found.get(segment.id) else return 0
+  if refund.segments.has(segment.id) { segment.worth(class) } else { 0 }
 }

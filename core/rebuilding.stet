@@ -221,6 +221,10 @@ fn is_borne_out(case: Case, accounts: Map<TripId, Account>) -> Bool {
 // Before reviews were kept, only an upheld appeal had a refund, and that left out just the segments
 // that were already refunded. A closed appeal gets no review, since nothing says which those were.
 pub fn add_upheld_reviews(edit cases: [Case]) {
+  claim every at, was in old cases {
+    identical(cases[at], Case { ..was, review: cases[at].review })
+  }
+
   accounts = accounts_for(cases) else return  // `Book.of` refuses these too.
   for edit case in cases {
     if case.status is not (:owed(_) | :paid(_)) { continue }

@@ -28,11 +28,11 @@ pub spec fn Verdict.fits(self, appeal: Appeal) -> Bool {
     }
 }
 
-pub fn Verdict.is_valid_for(self, appeal: Appeal) -> Bool {
+internal fn Verdict.is_valid_for(self, appeal: Appeal) -> Bool {
   claim result == @fits(appeal)
 
   :findings(found) = self else return true
-  named = appeal.segment_ids()
+  named = Set.of(appeal.segments.map(segment => segment.id))
   found.all((id, _) => named.has(id)) and appeal.segments.all(segment => {
     class = found.get(segment.id) else return true
     segment.overcharge(class) is not none
@@ -40,7 +40,15 @@ pub fn Verdict.is_valid_for(self, appeal: Appeal) -> Bool {
 }
 
 // The class that the segment should have been charged as, or none if it doesn't count as misread.
-pub fn Verdict.misread_as(self, appeal: Appeal, segment: Segment) -> read Class? {
+internal fn Verdict.misread_as(self, appeal: Appeal, segment: Segment) -> read Class? {
+  claim every class: Class {
+    (result == class)
+      == ((self is :upheld and class == appeal.claimed)
+        or (self is :findings(found)
+          and found.get(segment.id) == class
+          and class != segment.charged_as))
+  }
+
   match self {
     :upheld => appeal.claimed
     :rejected | :inconclusive => none
@@ -51,7 +59,10 @@ pub fn Verdict.misread_as(self, appeal: Appeal, segment: Segment) -> read Class?
   }
 }
 
-pub fn Verdict.has_checked(self, segment: Segment) -> Bool {
+internal fn Verdict.has_checked(self, segment: Segment) -> Bool {
+  claim result
+    != (self is :inconclusive or (self is :findings(found) and not found.has(segment.id)))
+
   match self {
     :upheld | :rejected => true
     :inconclusive => false
@@ -60,7 +71,14 @@ pub fn Verdict.has_checked(self, segment: Segment) -> Bool {
 }
 
 // Why the appeal is closed, if the verdict brings it no refund.
-pub fn Verdict.reason_to_close(self, appeal: Appeal) -> ReasonClosed {
+internal fn Verdict.reason_to_close(self, appeal: Appeal) -> ReasonClosed {
+  spec is_none_misread = every segment in appeal.segments { @misread_as(appeal, segment) is none }
+  spec is_each_checked = every segment in appeal.segments { @has_checked(segment) }
+
+  claim (result is :rejected) == (is_none_misread and is_each_checked)
+  claim (result is :inconclusive) == (is_none_misread and not is_each_checked)
+  claim (result is :nothing_to_refund) != is_none_misread
+
   if appeal.segments.any(segment => @misread_as(appeal, segment) is not none) {
     :nothing_to_refund
   } else if appeal.segments.all(segment => @has_checked(segment)) {
@@ -78,8 +96,29 @@ pub data Review {
 }
 
 // Whether the segment belongs in the appeal's refund.
-pub fn Review.covers(self, appeal: Appeal, segment: Segment) -> Bool {
-  not @already_refunded.has(segment.id) and @verdict.misread_as(appeal, segment) is not none
+pub spec fn Review.covers(self, appeal: Appeal, id: SegmentId) -> Bool {
+  not @already_refunded.has(id) and any segment in appeal.segments {
+    segment.id == id and @verdict.misread_as(appeal, segment) is not none
+  }
+}
+
+internal fn Review.covered(self, appeal: Appeal) -> Set<SegmentId> {
+  claim every id: SegmentId { result.has(id) == @covers(appeal, id) }
+
+  var ids = Set<SegmentId>()
+  for at, segment in appeal.segments {
+    invariant every id: SegmentId {
+      ids.has(id)
+        == (not @already_refunded.has(id) and any done in appeal.segments[..at] {
+          done.id == id and @verdict.misread_as(appeal, done) is not none
+        })
+    }
+
+    if @already_refunded.has(segment.id) { continue }
+    if @verdict.misread_as(appeal, segment) is not none { _ = ids.add(segment.id) }
+  }
+
+  ids
 }
 
 pub spec fn Review.worth_of(self, appeal: Appeal, segment: Segment) -> Int {
@@ -93,7 +132,7 @@ pub spec fn Review.worth(self, appeal: Appeal) -> Int {
 }
 
 // Adds up the covered segments' overcharges, each rounded separately.
-pub fn Review.total(self, appeal: Appeal) -> i128 {
+internal fn Review.total(self, appeal: Appeal) -> i128 {
   proved require appeal.is_well_formed() and @verdict.fits(appeal)
   claim result == @worth(appeal)
 
@@ -108,7 +147,7 @@ pub fn Review.total(self, appeal: Appeal) -> i128 {
 }
 
 // Keeps the total from 0 to `limit`.
-pub fn Review.refund_cents(self, appeal: Appeal, limit: Cents) -> Cents {
+internal fn Review.refund_cents(self, appeal: Appeal, limit: Cents) -> Cents {
   proved require appeal.is_well_formed() and @verdict.fits(appeal)
   claim result == max(0, min(@worth(appeal), limit))
 

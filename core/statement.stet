@@ -49,7 +49,7 @@ pub spec fn Statement.reports(self, appeal: Appeal, review: Review, refund: Cent
     and @adjustment == refund - review.worth(appeal)
 }
 
-pub fn Statement.of(appeal: Appeal, review: Review, refund: Cents) -> Statement {
+pub fn write(appeal: Appeal, review: Review, refund: Cents) -> Statement {
   proved require appeal.is_well_formed() and review.verdict.fits(appeal)
   claim result.reports(appeal, review, refund) and result.sum() == review.worth(appeal)
 
