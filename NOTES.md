@@ -1,7 +1,10 @@
 # Notes
 
 ## Open questions for the owner
-None.
+- **Is it acceptable that `Verdict.all` is gone?** Findings are a fourth case of `Verdict`, so that
+  a decision which returns one of the other three needs no change. But the language has no `all` for
+  a variant that holds values. Code that uses it has to list the three, and a `match` on a verdict
+  needs one more arm. The other way is a second `file` and a second `resume`, just for findings.
 
 ## Rules that must always hold
 1. I get back the class rate difference times the distance, with each segment rounded to the cent
@@ -27,12 +30,9 @@ These hold whether a decision gives a verdict or findings.
   more lowers the refund. A negative half cent goes up: -2.5 becomes -2.
 - A trip's charge limits all of its refunds together.
 - An appeal's segments, rates and trip charge are trusted. Only the segments that it names count.
-- With findings, a segment that has none is not checked, and one that is found to be the class it
-  was charged as is charged correctly. Any other is misread, and is priced at the class found, even
-  if that's cheaper than the claimed one or dearer than the charged one.
-- Upheld counts every segment as misread at the claimed class, even one that was charged as that
-  class. Rejected counts each as charged correctly. Inconclusive, a panic and invalid findings count
-  each as not checked.
+- The class found may be cheaper than the claimed one, or dearer than the charged one.
+- Upheld counts a segment as misread even if it was charged as the claimed class. A panic and
+  invalid findings count each segment as not checked.
 - A refund covers the misread segments that no other appeal has refunded, and uses up only those. It
   uses up all of them, even if one is worth nothing or less, or the trip's charge cut the sum.
 - If no segment is misread, the appeal is closed as rejected when all were checked, and otherwise as
@@ -41,10 +41,9 @@ These hold whether a decision gives a verdict or findings.
 - Findings are invalid if they name a segment that the appeal doesn't, a class that has no rate on
   its segment, or a difference that doesn't fit in 64 bits of cents, even on a segment that was
   already refunded. The appeal is then closed as invalid findings, and they aren't kept.
-- A decided appeal's statement has a line for each segment, in the appeal's order. If another appeal
-  had refunded a segment when this one was decided, its line names that one, whatever was found now.
-- A statement's adjustment is negative where the trip's charge cut the sum, positive where the sum
-  was below zero, and otherwise zero. It's exact, even if it doesn't fit in 64 bits.
+- If another appeal had refunded a segment when this one was decided, its line in the statement
+  names that one, whatever was found now.
+- A statement's adjustment is exact, even if it doesn't fit in 64 bits.
 - A decision that panics has had its one try, and its appeal is inconclusive. So is one that the
   runtime stops for another reason, such as running out of memory. But a panic in a shared value's
   `edit` method, or in `atomic`, always ends the program, and counts as a real crash. So does a
@@ -72,8 +71,8 @@ These hold whether a decision gives a verdict or findings.
 - A desk forgets nothing, so each save writes the whole history.
 - A save carries a CRC-32, and `resume` refuses it if that's wrong. A save from before there was one
   is accepted for good, but a build from before then can't read a newer save.
-- In a save from before there were statements, a refunded appeal has an upheld appeal's statement,
-  and a closed one has none, for good. A build from before then can't read a newer save.
+- An appeal that was closed before there were statements never gets one. A build from before then
+  can't read a newer save.
 - `resume` refuses a refund that isn't for exactly its appeal's misread segments, apart from those
   that another refund has, or that isn't what they're worth at the classes found. It may be less
   only if the charge that its appeal names has been used up.

@@ -1,8 +1,8 @@
 # appeals
 
 A Stet package for a toll operator's back office. A driver who was charged as the wrong vehicle
-class appeals. The package holds the appeal for a review window, runs your decision once, and posts
-a refund of the class difference if the appeal is upheld.
+class appeals. The package holds the appeal for a review window, runs your decision once, refunds
+the class difference on the segments that were misread, and gives the driver a statement.
 
 ## Using it
 
@@ -10,8 +10,9 @@ Add it with `stet add PATH tolls/appeals`, and put this line under its entry in 
 
       may use Clock, Timer, tasks, clock.sleep_until
 
-This program refunds 2.5 km at 150 - 49 cents, which is 252.5 and rounds to 253. It saves the desk
-in a file, so its limits need `may edit desk.bytes`.
+This program finds a car on the bridge, and can't check the tunnel. So it refunds 2.5 km at 150 - 49
+cents, which is 252.5 and rounds to 253. It saves the desk in a file, so its limits need
+`may edit desk.bytes`.
 
 ```stet
 import io
@@ -19,7 +20,9 @@ import net
 import runs
 import sockets
 import tasks
-import tolls/appeals { Appeal, Class, Desk, Payments, Rate, Refund, Segment, Verdict }
+import tolls/appeals {
+  Appeal, AppealId, Class, Desk, Findings, Payments, Rate, Refund, Segment, Verdict,
+}
 
 type Bank {}
 
@@ -32,7 +35,11 @@ Bank is Payments {
 }
 
 // Look at the roadside images here. This may use your ports, and may wait.
-fn check_images(_appeal: Appeal) -> Verdict { :upheld }
+fn check_images(_appeal: Appeal) -> Verdict {
+  var found = Findings()
+  found["bridge"] = "car"
+  :findings(found)
+}
 
 fn open_desk(window: appeals.Window) -> Desk {
   saved = io.read("desk.bytes") catch io.Error { reason: :missing, .. } { return Desk.new(window) }
@@ -44,28 +51,36 @@ fn store(desk: Desk) { tasks.uncanceled(forever, () => io.save("desk.bytes", des
 
 // A shutdown waits for the decision that is running, which has a minute in all. No other starts,
 // since the sleep notices a signal. A sleep of 0s can miss one, and so can `tasks.yield_now`.
-fn decide_due(edit desk: Desk) {
+fn decide_due(edit desk: Desk) -> List<AppealId> {
+  var decided = List<AppealId>()
   while tasks.sleep(1us) is :woke {
-    if tasks.uncanceled(1m, () => desk.decide_next()) is none { break }
+    id = tasks.uncanceled(1m, () => desk.decide_next()) else break
+    decided.push(id)
   }
+
+  decided
 }
 
 fn handle_appeals() {
   rates = Map.of_pairs([(Class("truck"), Rate(150)), (Class("car"), Rate(49))])
   bridge = Segment { id: "bridge", distance: 2.5, charged_as: "truck", rates }
-  appeal = Appeal { id: "A-1", trip: "T-17", trip_charge: 375, segments: [bridge], claimed: "car" }
+  segments = [bridge, Segment { ..bridge, id: "tunnel", distance: 1.5 }]
+  appeal = Appeal { id: "A-1", trip: "T-17", trip_charge: 600, segments, claimed: "car" }
 
   var desk = open_desk(window: 1s)
   _ = desk.file(appeal, check_images) catch refusal { Console.print("refused: {refusal}") }
+  store(desk)
 
   loop {
-    store(desk)  // Save each decision before its money moves,
     still_owed = desk.post_refunds(refund => Payments.post("pay.example", refund))
-    store(desk)  // and each payment before the wait.
+    store(desk)  // Save each payment before the wait,
 
     has_work = if still_owed > 0 { tasks.sleep(1m) is :woke } else { desk.wait_until_due() }
     if not has_work { break }
-    decide_due(edit desk)
+
+    decided = decide_due(edit desk)
+    store(desk)  // and each decision before the driver is told or its money moves.
+    for statement in decided.filter_map(id => desk.statement(id)) { Console.print("{statement}") }
   }
 }
 
@@ -78,6 +93,17 @@ fn main() {
 }
 ```
 
+It prints this:
+
+```text
+Statement for appeal A-1
+  bridge: misread, found to be car, 253 cents
+  tunnel: not checked
+Adjustment: 0 cents
+Refund: 253 cents
+pay.example: pay 253 cents for appeal A-1
+```
+
 | Call | What it does |
 |-|-|
 | `Desk.new(window)` | Makes an empty desk. One task owns it, so other tasks pass their appeals to that one. |
@@ -86,16 +112,44 @@ fn main() {
 | `decide_next()` | Runs one decision that is due. The appeal is then closed, or its refund is owed. |
 | `post_refunds(send)` | Sends what's owed, in turn, and returns how many are still owed. Call it again for those. |
 | `status(id)`, `case(id)` | Say what has come of an appeal. |
-| `save()`, `Desk.resume(…)` | Carry the appeals and their refunds over a restart. A damaged save fails with `Unreadable`. |
+| `statement(id)` | Gives a decided appeal's `Statement`. A waiting or unknown appeal has none. |
+| `save()`, `Desk.resume(…)` | Carry the appeals, refunds and statements over a restart. A damaged save fails with `Unreadable`. |
 
 Rates are cents per kilometre, to two places, and distances are kilometres, to three. demo/main.stet
-handles three overlapping appeals for one trip. NOTES.md has the rules.
+handles three overlapping appeals for one trip. NOTES.md has the rules, and an open question.
+
+### Verdicts, findings and statements
+
+| A decision returns | What each segment counts as |
+|-|-|
+| `:upheld` | Misread, at the claimed class. |
+| `:rejected` | Charged correctly. |
+| `:inconclusive` | Not checked. |
+| `:findings(found)` | Not checked if `found` has no class for it, charged correctly if it has the one that was charged, and otherwise misread at the one that it has. |
+
+Only misread segments are refunded and used up, so the others can be appealed again. Findings that
+name a segment which the appeal doesn't, or a class which its segment can't be priced at, close the
+appeal as `:invalid_findings`.
+
+To word a statement yourself, read its `lines`, `adjustment` and `refund`. A line's `ruling` is
+`:already_refunded(by)`, `:not_checked`, `:charged_correctly` or `:misread(found, cents)`. The
+adjustment is negative if the trip's charge cut the lines' sum, and positive if that was below zero.
+
+Older saves still resume. A refunded appeal in one has an upheld appeal's statement, and a closed
+one has none.
 
 ## What's proved
 
-- An upheld appeal's refund is the sum of rate difference times distance over its segments that
-  haven't been refunded, each rounded separately with halves going up. It's never negative, and it's
-  cut so that the trip's refunds together don't exceed the charge that the appeal names.
+- A refund is the sum of rate difference times distance over its appeal's misread segments that
+  haven't been refunded, each at the class found and rounded separately with halves going up. It's
+  never negative, and it's cut so that the trip's refunds together don't exceed the charge that the
+  appeal names. It uses up just those segments, and never one that wasn't checked.
+- An appeal is closed as invalid findings exactly when its findings are invalid. Any other that gets
+  no refund is closed as nothing to refund if a segment was misread, or else as rejected if each was
+  checked, or else as inconclusive.
+- An appeal has a statement once `decide_next` has decided it, and none while it waits. That has a
+  line for each segment, in order, which says who had refunded it by then, or else what was found.
+- No later call changes a statement, and nor does a save and a resume.
 - An appeal is accepted exactly when its id is new and it has segments, all different, that can be
   priced. It's then never lost or altered.
 - A stored decision is run only by `decide_next`, and only for a waiting appeal whose window has
@@ -112,22 +166,27 @@ handles three overlapping appeals for one trip. NOTES.md has the rules.
 - Refunds take turns. One joins the back of the line when it becomes owed, and they're sent from the
   front. One that isn't confirmed goes to the back, and one that a call didn't reach keeps its
   place. None is sent once the task is canceled. `resume` lines them up in the order of filing.
-- `resume` accepts whatever `save` wrote, and has the same appeals, windows and outcomes, in the
-  same order. This takes two Maps with the same entries in the same order to be the same.
+- `resume` accepts whatever `save` wrote, and has the same appeals, windows, outcomes and findings,
+  in the same order. This takes two Maps with the same entries in the same order to be the same.
 - `resume` refuses what `save` wrote if any one byte of it has changed.
 
 These hold for every desk, whatever bytes it was resumed from:
 
 - No two appeals for a trip hold refunds for the same segment.
 - A trip's refunds add up to no more than the highest charge that its refunded appeals name.
-- A refund covers only segments that its own appeal names, and leaves out only those that another
-  refund has. It's what they're worth, or less only if the charge that its appeal names is used up.
+- A refund covers only segments that its own appeal names and that count as misread, and leaves out
+  only those that another refund has. It's what they're worth at the classes found, or less only if
+  the charge that its appeal names is used up.
+- A statement's lines and adjustment add up exactly to the appeal's refund, or to zero if it has
+  none. The adjustment is positive only if the lines' sum is below zero, and negative only if the
+  charge that the appeal names is used up.
+- An appeal that a statement says has already refunded a segment holds a refund for it.
 
 ### Where the proofs stop
 
 - The checksum is a CRC-32. It can miss damage to several bytes, about once in four billion times,
   and anyone who edits a save on purpose can work out a new one.
-- A save from before there was a checksum is held only to the three rules above, and to the rules of
+- A save from before there was a checksum is held only to the five rules above, and to the rules of
   filing. They can't show that a waiting appeal's id, trip, segments, charge or window have changed,
   whether a refund was paid, or how a charge was shared among the refunds that it cut. Saving the
   desk again gives it a checksum.
@@ -144,23 +203,26 @@ These hold for every desk, whatever bytes it was resumed from:
 - The helpers that look up an appeal or ask whether the task is canceled.
 - That over several calls, a refund is sent before any other is sent twice more.
 - That `wait_until_due` sleeps no longer than it has to.
-- That a save which is cut short is refused, and that one with no checksum still resumes.
+- That a save which is cut short is refused.
+- That a save with no checksum or no statements still resumes, and which statements it then has.
+- How a statement is printed.
 - That a back office like the one above refunds a segment once, through crashes and lost payments,
   and that a shutdown neither spoils a decision nor has it run twice. test/readme.sh builds the
   program above, and sends it real signals.
 
 The tests also compare a desk with a plain model, run 200,000 appeals, and time backlogs of ten
-shapes.
+shapes, with verdicts and with findings.
 
 ## What's up to you
 
 - **Fill in each appeal from your own records, and never from the driver's form.** Its segments,
-  rates and trip charge are trusted. Name every segment that was misread, since leaving out one on
-  which the claimed class costs more raises the refund.
+  rates and trip charge are trusted. Name every segment that was misread, and report all that
+  was found, since leaving out one on which the real class costs more raises the refund.
 - **Pay once for each `refund.appeal`.** If an answer is lost, the same refund is sent again,
   however much later, so the key mustn't expire.
-- **Save before you post, and resume only the latest save, in one desk.** A desk knows only what was
-  saved, so a decision that a crash kept from being saved runs again after the restart.
+- **Save before you post or give out a statement, and resume only the latest save, in one desk.** A
+  desk knows only what was saved, so a decision that a crash kept from being saved runs again after
+  the restart.
 - **Guard a decision's one try, as `decide_due` does.** The package sets no time limit. A cancel or
   a deadline reaches a decision that is running, and whatever it returns then is final. A decision
   may shield itself instead, with one call of `tasks.uncanceled` around all of its work.

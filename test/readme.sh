@@ -6,10 +6,10 @@ work=$PWD/tmp/readme
 rm -rf "$work"
 mkdir -p "$work"
 
-# It gets a second appeal, a window from the environment, and the check below.
+# It gets a second appeal, a window from the environment, and the check below around its own.
 sed -n '/^```stet$/,/^```$/p' README.md | sed \
   -e '/^```/d' \
-  -e '/^fn check_images/d' \
+  -e 's/^fn check_images/fn find_classes/' \
   -e 's|^import tolls/appeals|import appeals|' \
   -e 's|window: 1s|window: 1s * number("WINDOW")|' \
   -e '/desk\.file(appeal,/{p;s|(appeal,|(Appeal { ..appeal, id: "A-2", trip: "T-18" },|;}' \
@@ -26,10 +26,12 @@ fn check_images(appeal: Appeal) -> Verdict {
   busy_until = Clock.monotonic() + 1s * number("COMPUTES")
   while Clock.monotonic() < busy_until {}
 
-  if number("WAITS") == 0 { return :upheld }
-  if tasks.sleep(1s * number("WAITS")) is :woke { :upheld } else { :inconclusive }
+  if number("WAITS") == 0 { return find_classes(appeal) }
+  if tasks.sleep(1s * number("WAITS")) is :woke { find_classes(appeal) } else { :inconclusive }
 }
 STET
+
+sed -n '/^```text$/,/^```$/p' README.md | sed '/^```/d' > "$work/printed"
 
 stet build "$work/office.stet" --dev -o "$work/office" > "$work/build.log" 2>&1 \
   || { cat "$work/build.log"; exit 1; }
@@ -51,9 +53,16 @@ stop() {
 each_is_paid_once() {
   for id in A-1 A-2; do
     logged 1 "checking.*$id"
+    logged 1 "Statement for appeal $id"
     logged 1 "pay 253 cents for appeal $id"
   done
 }
+
+# It prints what README.md shows, apart from the second appeal.
+begin
+run
+sed -e '/checking/d' -e '/^Statement.*A-2/,/^Refund/d' -e '/A-2/d' log | diff printed - \
+  || fail "README.md shows something else"
 
 # The first outlasts the 5 s that a cleanup has. The second never waits, so it can't see a signal.
 for check in "TERM WAITS=7" "INT COMPUTES=3"; do

@@ -1,6 +1,8 @@
 // Runs README.md's back office through crashes, shutdowns, disk failures and lost payments.
 
-import appeals { Appeal, AppealId, Class, Desk, Payments, Rate, Refund, Segment, TripId, Verdict }
+import appeals {
+  Appeal, AppealId, Class, Desk, Payments, Rate, Refund, Segment, Statement, TripId, Verdict,
+}
 import io
 import net
 import runs
@@ -34,7 +36,18 @@ FakeImages is Images {
   fn time_needed(self, id: AppealId) -> Duration { @times.get(id) else 1s }
 }
 
+port Drivers {
+  tell(statement: Statement)
+}
+
+shared type FakeDrivers { told: List<Statement> = [] }
+
+FakeDrivers is Drivers {
+  fn tell(edit self, statement: Statement) { @told.push(statement) }
+}
+
 with Payments = FakeBank {},
+  Drivers = FakeDrivers {},
   Images = FakeImages {},
   Signals = sockets.FakeSignals.new(),
   Fs, Disk, FileInfo, FileControl = FakeDisk.new()
@@ -61,10 +74,14 @@ fn store(desk: Desk) {
   tasks.uncanceled(forever, () => io.save("desk.bytes", desk.save()))
 }
 
-fn decide_due(edit desk: Desk) {
+fn decide_due(edit desk: Desk) -> List<AppealId> {
+  var decided = List<AppealId>()
   while tasks.sleep(1us) is :woke {
-    if tasks.uncanceled(1m, () => desk.decide_next()) is none { break }
+    id = tasks.uncanceled(1m, () => desk.decide_next()) else break
+    decided.push(id)
   }
+
+  decided
 }
 
 // Returns the refunds that the desk counts as paid.
@@ -75,14 +92,17 @@ fn handle_appeals(ids: [AppealId]) -> List<Refund> {
       if desk.status(id) is none { _ = desk.file(bridge_appeal(id), check_images) }
     }
 
+    store(desk)
     loop {
-      store(desk)
       still_owed = desk.post_refunds(refund => Payments.post("pay.example", refund))
       store(desk)
 
       has_work = if still_owed > 0 { tasks.sleep(1m) is :woke } else { desk.wait_until_due() }
       if not has_work { break }
-      decide_due(edit desk)
+
+      decided = decide_due(edit desk)
+      store(desk)
+      for statement in decided.filter_map(id => desk.statement(id)) { Drivers.tell(statement) }
     }
 
     ids.filter_map(id => if desk.status(id) is some(:paid(refund)) { refund } else { none })
@@ -101,6 +121,12 @@ test "whatever crashes, a back office that saves before it posts refunds a segme
   // The driver appeals again, in case both decisions were lost.
   paid = run_back_office(["1", "2", "3"])
   expect paid.map(refund => refund.cents) == [253] and Payments.paid.values() == paid
+
+  // No crash changed what a driver had been told.
+  runs.keeping(() => {
+    desk = open_desk()
+    for told in copy Drivers.told { expect desk.statement(told.appeal) == told }
+  })
 }
 
 test "a shutdown during a decision doesn't have it run again" {
