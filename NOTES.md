@@ -1,10 +1,11 @@
 # Notes
 
 ## Open questions for the owner
-- **Is it acceptable that `Verdict.all` is gone?** Findings are a fourth case of `Verdict`, so that
-  a decision which returns one of the other three needs no change. But the language has no `all` for
-  a variant that holds values. Code that uses it has to list the three, and a `match` on a verdict
-  needs one more arm. The other way is a second `file` and a second `resume`, just for findings.
+- **Is it acceptable that clearing keeps each appeal's id and refund for good?** Rules 3, 5, 6 and 7
+  need them. Without the refund, a new appeal for that trip could be paid for the same segments. If
+  the id could be used again, the appeal could be decided twice, and the bank would take a new refund
+  for a repeat of the old one. So saves still grow, by about 55 bytes for each paid appeal like the
+  ticket's. Dropping those too would take a rule that a trip can't be appealed after some time.
 
 ## Rules that must always hold
 1. I get back the class rate difference times the distance, with each segment rounded to the cent
@@ -22,14 +23,19 @@
     can still be appealed.
 12. My statement's lines and adjustment add up exactly to my refund, and no later appeal, payment or
     restart changes it.
+13. My appeal is never cleared while it's waiting, or while I'm still owed its refund.
+14. Clearing takes exactly the finished appeals whose windows ended before the moment given, and
+    says how many.
 
-These hold whether a decision gives a verdict or findings.
+These hold whether a decision gives a verdict or findings, and whatever has been cleared.
 
 ## Other rules
 - "Never below zero" is about a refund's sum, so a segment on which the claimed or found class costs
   more lowers the refund. A negative half cent goes up: -2.5 becomes -2.
 - A trip's charge limits all of its refunds together.
 - An appeal's segments, rates and trip charge are trusted. Only the segments that it names count.
+- Findings are a fourth case of `Verdict`, so there's no `Verdict.all`. Callers list the three plain
+  verdicts themselves, and handle findings as a fourth.
 - The class found may be cheaper than the claimed one, or dearer than the charged one.
 - Upheld counts a segment as misread even if it was charged as the claimed class. A panic and
   invalid findings count each segment as not checked.
@@ -68,7 +74,16 @@ These hold whether a decision gives a verdict or findings.
   sends nothing, so no refund loses its turn.
 - After a real crash, a decision that wasn't saved may run again. No money has moved for it, since
   the back office saves before it posts.
-- A desk forgets nothing, so each save writes the whole history.
+- An appeal is finished once it's closed, for any reason, or paid, even in an older save. Nothing is
+  cleared unless the back office asks, and it may give any moment. An appeal whose window ended
+  exactly then stays. Clearing runs no decision, sends no payment, and changes no appeal's turn.
+- A cleared appeal has no status, details or statement, and no later call counts it again.
+- A cleared appeal's id stays used, so filing it again is refused as already filed.
+- A cleared appeal's refund still uses up its segments, and its share of the trip's charge. Other
+  appeals' statements, old and new, still name it as the one that refunded them.
+- Of a cleared appeal, a desk and its saves keep only the id, and if it was paid, the trip, the
+  trip's charge, the refunded segments' ids and the cents. For appeals like the ticket's, that's at
+  most a third of the size. A build from before there was clearing can't read a newer save.
 - A save carries a CRC-32, and `resume` refuses it if that's wrong. A save from before there was one
   is accepted for good, but a build from before then can't read a newer save.
 - An appeal that was closed before there were statements never gets one. A build from before then
@@ -78,3 +93,6 @@ These hold whether a decision gives a verdict or findings.
   only if the charge that its appeal names has been used up.
 - `resume` also refuses a closed appeal whose reason doesn't follow from what was found, and a
   statement which says that an appeal refunded a segment that it didn't.
+- A cleared refund's rates are gone, so `resume` can't check its price. It still refuses a save in
+  which, counting what was cleared, an id is used twice, a segment is refunded twice, or a trip's
+  refunds exceed its charge.
