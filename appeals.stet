@@ -265,7 +265,7 @@ pub proof fn a_statement_never_changes(earlier: Desk, later: Desk, id: AppealId)
 // Queues the appeal, and stores its decision. Returns when its review window will end.
 pub fn Desk.file(edit self, take appeal: Appeal, take decision: Decision) -> Moment fails Refusal
     uses Clock.now {
-  claim succeeds == (appeal.is_well_formed() and not (old @book).cases.has(appeal.id))
+  claim succeeds == (appeal.is_well_formed() and not (old @book).has_filed(appeal.id))
   claim if succeeds {
     last Clock.now returned now
       and result == now + @window

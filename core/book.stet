@@ -5,6 +5,7 @@ part rebuilding
 import ./account { Account, Refund }
 import ./appeal { Appeal, AppealId, Cents, Refusal, Segment, SegmentId, TripId }
 import ./review { Findings, ReasonClosed, Review, Verdict }
+import ./stubs { Grant, Stub, granted_on }
 
 pub type Status = waiting | closed(ReasonClosed) | owed(Refund) | paid(Refund)
 
@@ -31,6 +32,21 @@ pub fn Case.cents(self) -> Cents {
   claim result == (@status.refund()?.cents else 0)
 
   if @status is :owed(refund) | :paid(refund) { refund.cents } else { 0 }
+}
+
+fn Case.can_be_cleared(self, ended_before: Moment) -> Bool {
+  @status is :closed(_) | :paid(_) and @review_ends < ended_before
+}
+
+internal fn Case.stub(self) -> Stub {
+  grant = @status.refund().map(refund => Grant {
+    trip: @appeal.trip,
+    trip_charge: @appeal.trip_charge,
+    segments: refund.segments,
+    cents: refund.cents,
+  })
+
+  Stub { id: @appeal.id, grant }
 }
 
 // The status is one that the review could have brought.
@@ -75,8 +91,10 @@ spec fn names_charge(cases: [Case], trip: TripId, charge: Int) -> Bool {
 
 pub type Book {
   pub readonly cases: Map<AppealId, Case> = Map(),  // In the order of filing.
+  pub readonly cleared: Map<AppealId, Stub> = Map(),
   pub readonly accounts: Map<TripId, Account> = Map(),
 }
+  claim every id, stub in @cleared { stub.id == id and not @cases.has(id) }
   claim every id, case in @cases { case.appeal.id == id and case.appeal.is_well_formed() }
   // Each outcome is the right one for its review.
   claim every _, case in @cases { case.follows_review() and case.is_settled_by(@accounts) }
@@ -89,37 +107,47 @@ pub type Book {
         and account.refunds.has(refund)
     }
   }
+  claim every _, stub in @cleared {
+    if stub.refund() is some(refund) {
+      @accounts.get(refund.trip) is some(account) and account.refunds.has(refund)
+    }
+  }
   // An account holds nothing else, so only a real refund can lower a later one.
   claim every trip, account in @accounts {
     every refund in account.refunds {
       refund.trip == trip
-        and @cases.get(refund.appeal) is some(case)
-        and case.status.refund() == refund
+        and (@cases.get(refund.appeal) is some(case) and case.status.refund() == refund
+          or @cleared.get(refund.appeal) is some(stub) and stub.refund() == refund)
     }
   }
   // An account's total is what its trip's appeals hold, and its charge is what one of them named.
   claim every trip: TripId {
-    (@accounts.get(trip)?.total else 0) == refunded_on(@cases.values(), trip)
+    (@accounts.get(trip)?.total else 0)
+      == refunded_on(@cases.values(), trip) + granted_on(@cleared.values(), trip)
   }
   claim every trip, account in @accounts {
-    account.charge == 0 or names_charge(@cases.values(), trip, account.charge)
+    account.charge == 0
+      or names_charge(@cases.values(), trip, account.charge)
+      or stubs.names_charge(@cleared.values(), trip, account.charge)
   }
-  claim every method { @continues(old self) }
+  claim every method except [clear] { @continues(old self) }
 
 pub fn Book.new() -> Book { Book {} }
 
-// No appeal has been lost, moved or altered, and the only change to an outcome is that a refund is
-// paid.
+// No appeal has been lost, cleared, moved or altered, and the only change to an outcome is that a
+// refund is paid.
 pub spec fn Book.continues(self, earlier: Book) -> Bool {
-  earlier.cases.keys().is_prefix_of(@cases.keys()) and every id, was in earlier.cases {
-    @cases.get(id) is some(case)
-      and identical(case.appeal, was.appeal)
-      and case.review_ends == was.review_ends
-      and (was.status is :waiting or identical(case.review, was.review))
-      and (was.status is :waiting
-        or identical(case.status, was.status)
-        or (was.status is :owed(owed) and case.status is :paid(paid) and identical(owed, paid)))
-  }
+  identical(@cleared, earlier.cleared)
+    and earlier.cases.keys().is_prefix_of(@cases.keys())
+    and every id, was in earlier.cases {
+      @cases.get(id) is some(case)
+        and identical(case.appeal, was.appeal)
+        and case.review_ends == was.review_ends
+        and (was.status is :waiting or identical(case.review, was.review))
+        and (was.status is :waiting
+          or identical(case.status, was.status)
+          or (was.status is :owed(owed) and case.status is :paid(paid) and identical(owed, paid)))
+    }
 }
 
 pub spec fn Book.differs_only_at(self, earlier: Book, id: AppealId) -> Bool {
@@ -129,6 +157,10 @@ pub spec fn Book.differs_only_at(self, earlier: Book, id: AppealId) -> Bool {
 }
 
 pub fn Book.status(self, id: AppealId) -> Status? { @cases.get(id)?.status }
+
+// A cleared appeal's id stays used. Otherwise that appeal could be decided again, and a bank would
+// take another's refund for a repeat of the one that it has paid.
+pub fn Book.has_filed(self, id: AppealId) -> Bool { @cases.has(id) or @cleared.has(id) }
 
 pub fn Book.is_owed(self, id: AppealId) -> Bool { @status(id) is some(:owed(_)) }
 
@@ -154,7 +186,7 @@ pub spec fn Book.is_next(self, id: AppealId) -> Bool {
 }
 
 pub fn Book.file(edit self, take appeal: Appeal, review_ends: Moment) fails Refusal {
-  claim succeeds == (appeal.is_well_formed() and not (old @cases).has(appeal.id))
+  claim succeeds == (appeal.is_well_formed() and not (old self).has_filed(appeal.id))
   claim if succeeds {
     identical(@cases.get(appeal.id), Case { appeal, review_ends, status: :waiting })
   } else {
@@ -163,7 +195,7 @@ pub fn Book.file(edit self, take appeal: Appeal, review_ends: Moment) fails Refu
 
   claim @differs_only_at(old self, appeal.id)
 
-  if @cases.has(appeal.id) { fail :already_filed }
+  if @has_filed(appeal.id) { fail :already_filed }
   if appeal.refusal() is some(refusal) { fail refusal }
   @cases[appeal.id] = Case { appeal, review_ends, status: :waiting }
 }
@@ -265,6 +297,18 @@ pub fn Book.mark_paid(edit self, id: AppealId) {
   edit case = @cases.get(id) else panic("only an appeal that was filed is paid")
   :owed(refund) = case.status else panic("only a refund that is owed is paid")
   case.status = :paid(refund)
+}
+
+// Cuts each finished appeal whose window ended before that moment down to its stub, and returns how
+// many there were. The accounts stay, so their refunds still count against later appeals.
+pub fn Book.clear(edit self, ended_before: Moment) -> Size {
+  size_before = @cases.size
+  for id, case in @cases {
+    if case.can_be_cleared(ended_before) { @cleared[id] = case.stub() }
+  }
+
+  @cases.retain((_, case) => not case.can_be_cleared(ended_before))
+  size_before - @cases.size
 }
 
 // The harm itself: two appeals for one trip never both hold a refund for the same segment.

@@ -53,3 +53,33 @@ test "a book can be rebuilt, whatever the order in which its appeals were decide
     expect Book.of(book.cases.values())?.cases == book.cases
   }
 }
+
+test "only a finished appeal is cleared, and only once its window has ended" {
+  var book = Book.new()
+  for id in [AppealId("paid"), "owed", "closed", "waiting"] {
+    book.file(car_appeal(id, [segment(SegmentId(Text(id)), 10)]), noon())
+  }
+
+  for id in [AppealId("paid"), "owed"] { book.decide(id, :upheld) }
+  book.decide("closed", :rejected)
+  book.mark_paid("paid")
+
+  expect book.clear(noon()) == 0
+  expect book.clear(noon() + 1us) == 2 and book.cases.keys() == ["owed", "waiting"]
+  expect book.clear(noon() + 1us) == 0
+}
+
+test "a cleared appeal still uses up its id, its segments and its share of the trip's charge" {
+  var book = Book.new()
+  first = car_appeal("1", [segment("a", 10)], trip_charge: 250)
+  book.file(first, noon())
+  book.decide("1", :upheld)
+  book.mark_paid("1")
+  expect book.clear(noon() + 1h) == 1
+
+  expect book.file(first, noon()) fails :already_filed
+  book.file(Appeal { ..first, id: "2" }, noon())
+  book.file(Appeal { ..first, id: "3", segments: [segment("b", 10)] }, noon())
+  for id in [AppealId("2"), "3"] { book.decide(id, :upheld) }
+  expect book.status("2") == :closed(:nothing_to_refund) and book.cents("3") == 50
+}
