@@ -17,6 +17,7 @@ import ./core/decision { StoredDecision }
 import ./core/pricing
 import ./core/review
 import ./core/statement
+import ./core/stubs { Stub }
 
 pub type Appeal = appeal.Appeal
 pub type AppealId = appeal.AppealId
@@ -103,7 +104,7 @@ pub fn Desk.new(window: Window) -> Desk uses nothing {
   Desk { window, book: book.Book.new(), queue: Heap(), unposted: Deque(), resumed_with: none }
 }
 
-data Saved { cases: List<Case> }
+data Saved { cases: List<Case>, cleared: List<Stub> = [] }
 
 Saved is Bytes {
   is_saved = true
@@ -121,8 +122,10 @@ data SavedV1 { cases: List<Case> }
 SavedV1 is Bytes
 
 spec fn is_save_of(saved: [u8], earlier: book.Book) -> Bool {
-  checksum.is_intact(saved)
-    and bytes.spells(saved[checksum.header_size..], Saved { cases: earlier.cases.values() })
+  checksum.is_intact(saved) and bytes.spells(saved[checksum.header_size..], Saved {
+    cases: earlier.cases.values(),
+    cleared: earlier.cleared.values(),
+  })
 }
 
 // Everything that a restart needs, apart from the decisions, which can't be saved. Store it after
@@ -131,7 +134,10 @@ spec fn is_save_of(saved: [u8], earlier: book.Book) -> Bool {
 pub fn Desk.save(self) -> List<u8> uses nothing {
   claim is_save_of(result, @book)
 
-  checksum.wrap(bytes.encode(Saved { cases: @book.cases.values() }))
+  checksum.wrap(bytes.encode(Saved {
+    cases: @book.cases.values(),
+    cleared: @book.cleared.values(),
+  }))
 }
 
 // The bytes aren't from `Desk.save`, they've been damaged, or what they hold breaks a rule.
@@ -146,6 +152,7 @@ pub fn Desk.resume(saved: [u8], window: Window, take decision: Decision) -> Desk
     checksum.unwrap(saved) is some(contents)
       and bytes.try_decode<Saved>(contents) is some(was)
       and identical(result.book.cases.values(), was.cases)
+      and identical(result.book.cleared.values(), was.cleared)
   }
 
   // A save doesn't hold the line of refunds, so they go in the order of filing.
@@ -158,21 +165,26 @@ pub fn Desk.resume(saved: [u8], window: Window, take decision: Decision) -> Desk
   // What a desk saved is never refused, and no appeal or outcome in it is lost, moved or altered.
   claim every earlier: book.Book {
     if is_save_of(saved, earlier) {
-      succeeds and identical(result.book.cases.values(), earlier.cases.values())
+      succeeds
+        and identical(result.book.cases.values(), earlier.cases.values())
+        and identical(result.book.cleared.values(), earlier.cleared.values())
     }
   }
 
   contents = checksum.unwrap(saved) else fail Unreadable {}
-  Saved { cases } = read_saved(contents) else fail Unreadable {}
+  Saved { cases, cleared } = read_saved(contents) else fail Unreadable {}
   prove every earlier: book.Book {
     if is_save_of(saved, earlier) {
-      identical(cases, earlier.cases.values()) and book.keep_rules(cases)
+      identical(cases, earlier.cases.values())
+        and identical(cleared, earlier.cleared.values())
+        and book.keep_rules(cases, cleared)
     }
   } by {
     book.every_book_keeps_rules(earlier)
   }
 
-  Desk.for_book(book.Book.of(cases) else fail Unreadable {}, window, StoredDecision.of(decision))
+  rebuilt = book.Book.of(cases, cleared) else fail Unreadable {}
+  Desk.for_book(rebuilt, window, StoredDecision.of(decision))
 }
 
 fn read_saved(contents: [u8]) -> Saved? {
@@ -246,7 +258,7 @@ pub fn Desk.statement(self, id: AppealId) -> Statement? uses nothing {
     told.sum() + told.adjustment == (case.status.refund()?.cents else 0)
       and if told.sum() <= 0 { told.refund == 0 } else { told.adjustment <= 0 }
       and if told.adjustment < 0 {
-        book.refunded_on(@book.cases.values(), case.appeal.trip) >= case.appeal.trip_charge
+        @book.refunded_on(case.appeal.trip) >= case.appeal.trip_charge
       }
   }
 

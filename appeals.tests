@@ -566,15 +566,18 @@ test "a save in which any one bit has changed is refused" {
   })
 }
 
-// What `busy_desk` saved, before and after saves had a checksum, and those two saved again now.
+// What `busy_desk` saved, before and after saves had a checksum. Then those two saved again, once
+// there were statements, and now.
 const without_checksum: [u8] = embed "golden/without_checksum.bytes"
 const with_checksum: [u8] = embed "golden/with_checksum.bytes"
 const upgraded: [u8] = embed "golden/upgraded.bytes"
+const with_clearing: [u8] = embed "golden/with_clearing.bytes"
 
 test "what each release saved can still be resumed" {
   runs.keeping(() => {
-    var desk = Desk.resume(each(without_checksum, with_checksum, upgraded), 0s, _ => :upheld)
-    expect desk.save() == upgraded
+    saved = each(without_checksum, with_checksum, upgraded, with_clearing)
+    var desk = Desk.resume(saved, 0s, _ => :upheld)
+    expect desk.save() == with_clearing
     expect desk.status("paid") is some(:paid(_)) and desk.status("closed") == :closed(:rejected)
     expect desk.wait_until_due() and desk.decide_next() == "waiting" and desk.post() == 0
     expect Payments.post.calls.map(call => call.args.refund.cents) == [200, 253]
@@ -690,4 +693,42 @@ test "saved findings have to be valid, and to lead to the reason that an appeal 
   expect resumes_after_bridge(reviewed(closed(:inconclusive), finds([("plain", "truck")])))
   expect not resumes_after_bridge(reviewed(closed(:rejected), finds([("plain", "truck")])))
   expect not resumes_after_bridge(reviewed(closed(:nothing_to_refund), finds([("plain", "car")])))
+}
+
+fn stub_of(case: Case) -> Stub {
+  grant = case.status.refund().map(refund => stubs.Grant {
+    trip: refund.trip,
+    trip_charge: case.appeal.trip_charge,
+    segments: refund.segments,
+    cents: refund.cents,
+  })
+
+  Stub { id: case.appeal.id, grant }
+}
+
+fn resumes_after_clearing(cleared: [Case], take cases: List<Case> = []) -> Bool {
+  saved = Saved { cases, cleared: cleared.map(stub_of) }
+  can_resume(checksum.wrap(bytes.encode(saved)))
+}
+
+test "saved stubs can't repeat an id, share a segment or exceed the trip's charge" {
+  first = paid_case("1", "a", 300)
+  expect resumes_after_clearing([first, paid_case("2", "b", 200)])
+  expect not resumes_after_clearing([first, paid_case("2", "b", 201)])
+  expect not resumes_after_clearing([first, paid_case("2", "a", 200)])
+  expect not resumes_after_clearing([first, paid_case("1", "b", 200)])
+  expect not resumes_after_clearing([closed(:rejected), closed(:rejected)])
+  expect not resumes_after_clearing([closed(:rejected)], [closed(:rejected)])
+}
+
+test "a saved case is held to the refunds that were cleared" {
+  bridge = paid_case("1", "bridge", 2_000, trip_charge: 2_300)
+  cut = reviewed(two_roads("2", ["plain"], 300, trip_charge: 2_300), :upheld)
+  expect resumes_after_clearing([bridge], [cut])
+  expect not resumes_after_clearing([], [cut])
+
+  uncut = reviewed(two_roads("2", ["plain"], 400, trip_charge: 2_300), :upheld)
+  twice = reviewed(two_roads("2", ["bridge", "plain"], 600, trip_charge: 3_000), :upheld, [])
+  expect resumes_after_clearing([], [twice])
+  expect not resumes_after_clearing([bridge], [each(uncut, twice)])
 }

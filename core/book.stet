@@ -38,7 +38,7 @@ fn Case.can_be_cleared(self, ended_before: Moment) -> Bool {
   @status is :closed(_) | :paid(_) and @review_ends < ended_before
 }
 
-internal fn Case.stub(self) -> Stub {
+fn Case.stub(self) -> Stub {
   grant = @status.refund().map(refund => Grant {
     trip: @appeal.trip,
     trip_charge: @appeal.trip_charge,
@@ -76,9 +76,7 @@ spec fn Case.cents_on(self, trip: TripId) -> Int {
 }
 
 // All that the trip's appeals are owed or have been paid.
-pub spec fn refunded_on(cases: [Case], trip: TripId) -> Int {
-  cases.sum(case => case.cents_on(trip))
-}
+spec fn refunded_on(cases: [Case], trip: TripId) -> Int { cases.sum(case => case.cents_on(trip)) }
 
 // Whether one of the trip's refunded appeals named this as the trip's charge.
 spec fn names_charge(cases: [Case], trip: TripId, charge: Int) -> Bool {
@@ -154,6 +152,11 @@ pub spec fn Book.differs_only_at(self, earlier: Book, id: AppealId) -> Bool {
   every other: AppealId {
     other == id or identical(@cases.get(other), earlier.cases.get(other))
   }
+}
+
+// All that has been granted for the trip, even to appeals that have been cleared.
+pub spec fn Book.refunded_on(self, trip: TripId) -> Int {
+  refunded_on(@cases.values(), trip) + granted_on(@cleared.values(), trip)
 }
 
 pub fn Book.status(self, id: AppealId) -> Status? { @cases.get(id)?.status }

@@ -50,7 +50,7 @@ test "a book can be rebuilt, whatever the order in which its appeals were decide
   var waiting = book.cases.keys()
   while not waiting.is_empty() {
     book.decide(waiting.remove(each(0..waiting.size)), :upheld)
-    expect Book.of(book.cases.values())?.cases == book.cases
+    expect Book.of(book.cases.values(), [])?.cases == book.cases
   }
 }
 

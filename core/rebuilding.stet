@@ -1,178 +1,176 @@
-// Rebuilds a book from the cases that were saved, which can't be trusted to keep its rules.
+// Rebuilds a book from the cases and stubs that were saved, which can't be trusted to keep its
+// rules.
 
 part of book
 
-// A book's rules, in terms of its cases alone.
-pub spec fn keep_rules(cases: [Case]) -> Bool {
-  opaque
-  have_distinct_ids(cases)
-    and share_no_segment(cases)
-    and are_within_charges(cases)
-    and every case in cases { is_justified(case, cases) }
+// The rules about ids and money are the same for an appeal whether or not it has been cleared.
+spec fn all_stubs(cases: [Case], cleared: [Stub]) -> [Stub] {
+  cases.map(case => case.stub()) + cleared
 }
 
-spec fn have_distinct_ids(cases: [Case]) -> Bool {
-  every j in 0..cases.size {
-    every i in 0..j { cases[i].appeal.id != cases[j].appeal.id }
+// A book's rules, in terms of what's saved of it.
+pub spec fn keep_rules(cases: [Case], cleared: [Stub]) -> Bool {
+  opaque
+  all = all_stubs(cases, cleared)
+  have_distinct_ids(all)
+    and share_no_segment(all)
+    and are_within_charges(all)
+    and every case in cases { is_justified(case, all) }
+}
+
+spec fn have_distinct_ids(all: [Stub]) -> Bool {
+  every j in 0..all.size {
+    every i in 0..j { all[i].id != all[j].id }
   }
 }
 
-spec fn Case.refunds_segment(self, trip: TripId, id: SegmentId) -> Bool {
-  @appeal.trip == trip and @status.refund() is some(refund) and refund.segments.has(id)
-}
-
-spec fn share_no_segment(cases: [Case]) -> Bool {
-  every j in 0..cases.size {
+spec fn share_no_segment(all: [Stub]) -> Bool {
+  every j in 0..all.size {
     every i in 0..j {
-      every id: SegmentId {
-        not (cases[i].refunds_segment(cases[j].appeal.trip, id)
-          and cases[j].refunds_segment(cases[j].appeal.trip, id))
+      if all[j].grant is some(grant) {
+        every id in grant.segments { not all[i].refunds_segment(grant.trip, id) }
       }
     }
   }
 }
 
-spec fn are_within_charges(cases: [Case]) -> Bool {
+spec fn are_within_charges(all: [Stub]) -> Bool {
   every trip: TripId {
-    refunded_on(cases, trip) == 0 or any case in cases {
-      case.appeal.trip == trip
-        and case.status.refund() is not none
-        and refunded_on(cases, trip) <= case.appeal.trip_charge
+    granted_on(all, trip) == 0 or any stub in all {
+      stub.grant is some(grant)
+        and grant.trip == trip
+        and granted_on(all, trip) <= grant.trip_charge
     }
   }
 }
 
 // The appeal could have been filed, and its outcome is neither too much for its review nor too
 // little.
-spec fn is_justified(case: Case, cases: [Case]) -> Bool {
+spec fn is_justified(case: Case, all: [Stub]) -> Bool {
   trip = case.appeal.trip
   case.appeal.is_well_formed()
     and case.follows_review()
     and if case.review is some(review) {
       (case.cents() >= review.worth(case.appeal)
-          or refunded_on(cases, trip) >= case.appeal.trip_charge)
-        and every id, by in review.already_refunded { was_refunded_by(cases, trip, id, by) }
+          or granted_on(all, trip) >= case.appeal.trip_charge)
+        and every id, by in review.already_refunded { was_refunded_by(all, trip, id, by) }
     }
 }
 
-spec fn was_refunded_by(cases: [Case], trip: TripId, id: SegmentId, by: AppealId) -> Bool {
-  any case in cases {
-    case.refunds_segment(trip, id) and case.status.refund()?.appeal == by
-  }
+spec fn was_refunded_by(all: [Stub], trip: TripId, id: SegmentId, by: AppealId) -> Bool {
+  any stub in all { stub.refunds_segment(trip, id) and stub.id == by }
 }
 
-// So `Book.of` accepts the cases of every book.
+// So `Book.of` accepts what's saved of every book.
 pub proof fn every_book_keeps_rules(book: Book) {
-  claim keep_rules(book.cases.values())
+  claim keep_rules(book.cases.values(), book.cleared.values())
 
-  cases = book.cases.values()
-  prove hold_refunds(book.accounts, cases)
-  prove have_distinct_ids(cases)
-  prove every j in 0..cases.size {
-    every i in 0..j {
-      every id: SegmentId {
-        not (cases[i].refunds_segment(cases[j].appeal.trip, id)
-          and cases[j].refunds_segment(cases[j].appeal.trip, id))
-      }
-    }
-  } by {
-    no_segment_is_refunded_twice(book, cases[i].appeal.id, cases[j].appeal.id, id)
-  }
-
-  prove share_no_segment(cases)
-  prove are_within_charges(cases)
-  prove every case in cases { is_justified(case, cases) } by {
-    accounts_judge_alike(book.accounts, cases, case)
+  all = all_stubs(book.cases.values(), book.cleared.values())
+  prove hold_refunds(book.accounts, all)
+  prove have_distinct_ids(all)
+  prove share_no_segment(all)
+  prove are_within_charges(all)
+  prove every case in book.cases.values() { is_justified(case, all) } by {
+    accounts_judge_alike(book.accounts, all, case)
   }
 }
 
-// An account can stand in for its trip's cases when a review is judged.
-proof fn accounts_judge_alike(accounts: Map<TripId, Account>, cases: [Case], case: Case) {
-  require hold_refunds(accounts, cases)
+// An account can stand in for its trip's stubs when a review is judged.
+proof fn accounts_judge_alike(accounts: Map<TripId, Account>, all: [Stub], case: Case) {
+  require hold_refunds(accounts, all)
 
   spec account = account_of(accounts, case.appeal.trip)
-  claim account.total == refunded_on(cases, case.appeal.trip)
+  claim account.total == granted_on(all, case.appeal.trip)
   claim every id: SegmentId, by: AppealId {
-    (account.refunded_by.get(id) == by) == was_refunded_by(cases, case.appeal.trip, id, by)
+    (account.refunded_by.get(id) == by) == was_refunded_by(all, case.appeal.trip, id, by)
   }
 }
 
-// Makes a book from the cases that were saved, or returns none if they break a rule.
-pub fn Book.of(take saved: List<Case>) -> Book? {
-  claim if keep_rules(saved) { result is not none }
-  claim if result is some(book) { identical(book.cases.values(), saved) }
+// Makes a book from what was saved, or returns none if that breaks a rule.
+pub fn Book.of(take saved: List<Case>, take saved_stubs: List<Stub>) -> Book? {
+  spec all = all_stubs(old saved, old saved_stubs)
 
-  accounts = try accounts_for(saved)
+  claim if keep_rules(saved, saved_stubs) { result is not none }
+  claim if result is some(book) {
+    identical(book.cases.values(), saved) and identical(book.cleared.values(), saved_stubs)
+  }
+
+  accounts = try accounts_for(saved.map(case => case.stub()) + saved_stubs)
   prove every case in saved {
-    if is_justified(case, saved) { case.is_settled_by(accounts) }
+    if is_justified(case, all) { case.is_settled_by(accounts) }
   } by {
-    accounts_judge_alike(accounts, saved, case)
+    accounts_judge_alike(accounts, all, case)
   }
 
   if not saved.all(case => is_borne_out(case, accounts)) { return none }
-  Book { cases: try by_id(saved), accounts }
+
+  cases = try by_id(saved, case => case.appeal.id)
+  if saved_stubs.any(stub => cases.has(stub.id)) { return none }
+  Book { cases, cleared: try by_id(saved_stubs, stub => stub.id), accounts }
 }
 
-// Returns none if two cases have the same id.
-fn by_id(take saved: List<Case>) -> Map<AppealId, Case>? {
-  claim (result is not none) == have_distinct_ids(saved)
-  claim if result is some(cases) {
-    identical(cases.values(), saved) and every id, case in cases { case.appeal.id == id }
+// Returns none if two items have the same id.
+fn by_id<T: Owned + Copy>(take saved: List<T>, id_of: pure fn(T) -> AppealId) -> Map<AppealId, T>? {
+  claim (result is not none) == every j in 0..saved.size {
+    every i in 0..j { id_of(saved[i]) != id_of(saved[j]) }
   }
 
-  var cases = Map<AppealId, Case>()
-  for at, case in take saved {
-    invariant identical(cases.values(), (old saved)[..at])
-    invariant every id, earlier in cases { earlier.appeal.id == id }
-
-    if cases.has(case.appeal.id) { return none }
-    cases[case.appeal.id] = case
+  claim if result is some(items) {
+    identical(items.values(), saved) and every id, item in items { id_of(item) == id }
   }
 
-  cases
+  var items = Map<AppealId, T>()
+  for at, item in take saved {
+    invariant identical(items.values(), (old saved)[..at])
+    invariant every id, earlier in items { id_of(earlier) == id }
+
+    id = id_of(item)
+    if items.has(id) { return none }
+    items[id] = item
+  }
+
+  items
 }
 
-// The accounts hold the cases' refunds, and nothing else.
-spec fn hold_refunds(accounts: Map<TripId, Account>, cases: [Case]) -> Bool {
-  every case in cases {
-    if case.status.refund() is some(refund) {
-      accounts.get(case.appeal.trip) is some(account)
+// The accounts hold the stubs' refunds, and nothing else.
+spec fn hold_refunds(accounts: Map<TripId, Account>, all: [Stub]) -> Bool {
+  every stub in all {
+    if stub.refund() is some(refund) {
+      accounts.get(refund.trip) is some(account)
         and account.refunds.has(refund)
         and refund.cents <= account.total
     }
   }
     and every trip, account in accounts {
       every refund in account.refunds {
-        any case in cases { case.appeal.trip == trip and case.status.refund() == refund }
+        refund.trip == trip and any stub in all { stub.refund() == refund }
       }
     }
-    and every trip: TripId {
-      (accounts.get(trip)?.total else 0) == refunded_on(cases, trip)
-    }
+    and every trip: TripId { (accounts.get(trip)?.total else 0) == granted_on(all, trip) }
 }
 
 // Returns none if a trip's refunds share a segment, or exceed its charge.
-fn accounts_for(cases: [Case]) -> Map<TripId, Account>? {
-  claim if share_no_segment(cases) and are_within_charges(cases) { result is not none }
+fn accounts_for(take all: List<Stub>) -> Map<TripId, Account>? {
+  claim if share_no_segment(all) and are_within_charges(all) { result is not none }
   claim if result is some(accounts) {
-    hold_refunds(accounts, cases) and every trip, account in accounts {
-      account.charge == 0 or names_charge(cases, trip, account.charge)
+    hold_refunds(accounts, all) and every trip, account in accounts {
+      account.charge == 0 or stubs.names_charge(all, trip, account.charge)
     }
   }
 
-  charges = highest_charges(cases)
+  charges = highest_charges(all)
   var accounts = Map<TripId, Account>()
-  for at, case in cases {
-    invariant hold_refunds(accounts, cases[..at])
+  for at, stub in take all {
+    invariant hold_refunds(accounts, (old all)[..at])
     invariant every trip, account in accounts {
-      account.charge == 0 or names_charge(cases, trip, account.charge)
+      account.charge == 0 or stubs.names_charge(old all, trip, account.charge)
     }
 
-    refund = case.status.refund() else continue
-    trip = case.appeal.trip
-    charge = charges.get(trip) else panic("each trip that has a refund has a charge")
-    prove refunded_on(cases[..at], trip) + refund.cents <= refunded_on(cases, trip)
-    edit account = accounts.get_or_insert(trip, Account.new())
+    refund = stub.refund() else continue
+    charge = charges.get(refund.trip) else panic("each trip that has a refund has a charge")
+    prove granted_on((old all)[..at], refund.trip) + refund.cents
+      <= granted_on(old all, refund.trip)
+    edit account = accounts.get_or_insert(refund.trip, Account.new())
     if not account.restore(refund, charge) { return none }
   }
 
@@ -181,19 +179,19 @@ fn accounts_for(cases: [Case]) -> Map<TripId, Account>? {
 
 // A trip's refunds may have been granted in any order, so their total is held to the highest charge
 // that their appeals named.
-fn highest_charges(cases: [Case]) -> Map<TripId, Cents> {
-  claim every trip, charge in result { names_charge(cases, trip, charge) }
-  claim every case in cases {
-    if case.status.refund() is not none {
-      result.get(case.appeal.trip) is some(charge) and case.appeal.trip_charge <= charge
+fn highest_charges(all: [Stub]) -> Map<TripId, Cents> {
+  claim every trip, charge in result { stubs.names_charge(all, trip, charge) }
+  claim every stub in all {
+    if stub.grant is some(grant) {
+      result.get(grant.trip) is some(charge) and grant.trip_charge <= charge
     }
   }
 
   var charges = Map<TripId, Cents>()
-  for case in cases {
-    if case.status is not (:owed(_) | :paid(_)) { continue }
-    edit charge = charges.get_or_insert(case.appeal.trip, case.appeal.trip_charge)
-    charge = max(charge, case.appeal.trip_charge)
+  for stub in all {
+    grant = stub.grant else continue
+    edit charge = charges.get_or_insert(grant.trip, grant.trip_charge)
+    charge = max(charge, grant.trip_charge)
   }
 
   charges
@@ -225,7 +223,8 @@ pub fn add_upheld_reviews(edit cases: [Case]) {
     identical(cases[at], Case { ..was, review: cases[at].review })
   }
 
-  accounts = accounts_for(cases) else return  // `Book.of` refuses these too.
+  // If there are no accounts, `Book.of` refuses these too.
+  accounts = accounts_for(cases.map(case => case.stub())) else return
   for edit case in cases {
     if case.status is not (:owed(_) | :paid(_)) { continue }
     account = accounts.get(case.appeal.trip) else panic("each refund is in its trip's account")

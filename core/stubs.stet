@@ -13,6 +13,10 @@ pub fn Stub.refund(take self) -> Refund? {
   Refund { appeal: @id, trip, segments, cents }
 }
 
+pub spec fn Stub.refunds_segment(self, trip: TripId, id: SegmentId) -> Bool {
+  @grant is some(grant) and grant.trip == trip and grant.segments.has(id)
+}
+
 pub spec fn Stub.cents_on(self, trip: TripId) -> Int {
   if @grant is some(grant) and grant.trip == trip { grant.cents } else { 0 }
 }
