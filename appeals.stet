@@ -62,7 +62,7 @@ claim never uses StoredDecision.run except [Desk.decide_next]
 type Pending {
   id: AppealId,
   due: Moment,
-  place: Size,                // The number of appeals that were filed before this one.
+  place: Size,                // The number of the book's cases that were filed before this one.
   decision: StoredDecision?,  // None for an appeal that came from a save.
 }
 
@@ -96,7 +96,8 @@ pub unique type Desk {
     @unposted.items().count(other => other == id) == if @book.is_owed(id) { 1 } else { 0 }
   }
   claim @unposted.size == @book.owed_count()
-  claim every method { @book.continues(old @book) and @window == old @window }
+  claim every method except [clear_finished] { @book.continues(old @book) }
+  claim every method { @window == old @window }
 
 pub fn Desk.new(window: Window) -> Desk uses nothing {
   claim result.window == window and result.book.cases.is_empty()
@@ -243,8 +244,8 @@ pub fn Desk.case(self, id: AppealId) -> read Case? uses nothing { @book.cases.ge
 
 pub fn Desk.status(self, id: AppealId) -> Status? uses nothing { @book.status(id) }
 
-// What to tell the driver. Returns none if the appeal is unknown or waiting, or was closed before
-// there were statements.
+// What to tell the driver. Returns none if the appeal is unknown, waiting or cleared, or was closed
+// before there were statements.
 pub fn Desk.statement(self, id: AppealId) -> Statement? uses nothing {
   claim (result is not none) == (@case(id) is some(case) and case.review is not none)
   claim if result is some(told) {
@@ -503,6 +504,22 @@ proof fn turn_leaves_the_rest(line: [AppealId], turn: Int, earlier: book.Book, n
   prove every id in line[..turn] { now.is_owed(id) == earlier.is_owed(id) }
   prove line[..turn].filter(id => now.is_owed(id)) == line[..turn].filter(id => earlier.is_owed(id))
   prove line[..turn + 1] == line[..turn] + [line[turn]]
+}
+
+// Clears each appeal that is closed or paid, and whose review window ended before that moment.
+// Returns how many. They then have no case, status or statement. Their ids stay used, and their
+// refunds still count against later appeals for the same trips.
+pub fn Desk.clear_finished(edit self, ended_before: Moment) -> Size uses nothing {
+  count = @book.clear(ended_before)
+
+  // The waiting appeals have moved up, and the next one to be filed has to come after them.
+  var waiting = replace(edit @queue, Heap()).into_list()
+  for edit pending in waiting {
+    pending.place = @book.cases.position(pending.id) else panic("a waiting appeal isn't cleared")
+  }
+
+  @queue = Heap.of(waiting, goes_first)
+  count
 }
 
 // These two are here for the claims, which can't name a caller's function or one from `tasks`.

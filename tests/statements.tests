@@ -6,32 +6,7 @@ import appeals {
 }
 import runs
 import sim
-
-fn road(id: SegmentId, distance: Kilometres, rates: [(Class, Rate)]) -> Segment {
-  Segment { id, distance, charged_as: "truck", rates: Map.of_pairs(copy rates) }
-}
-
-fn appeal(id: AppealId, trip_charge: Cents = 1_733) -> Appeal {
-  segments = [
-    road("bridge", 2.5, [
-      ("motorcycle", 30),
-      ("car", 49),
-      ("van", 85),
-      ("truck", 150),
-      ("coach", 200),
-    ]),
-    road("plain", 30.25, [
-      ("motorcycle", 6.5),
-      ("car", 10),
-      ("van", 16),
-      ("truck", 30),
-      ("coach", 40),
-    ]),
-    road("tunnel", 1.5, [("car", 100), ("van", 175), ("truck", 300), ("coach", 401)]),
-  ]
-
-  Appeal { id, trip: "trip", trip_charge, segments, claimed: "car" }
-}
+import ./three_roads { appeal, finds, finds_all, road }
 
 // Files and decides an appeal, and returns its statement.
 fn decide(edit desk: Desk, filed: Appeal, verdict: Verdict) -> Statement {
@@ -57,12 +32,6 @@ fn owes(desk: Desk, id: AppealId, cents: Cents, segments: [SegmentId]) {
 
 fn restart(edit desk: Desk) {
   desk = Desk.resume(desk.save(), 0s, _ => panic("nothing waits"))
-}
-
-fn finds(findings: [(SegmentId, Class)]) -> Verdict { :findings(Map.of_pairs(copy findings)) }
-
-fn finds_all(class: Class) -> Verdict {
-  finds([("bridge", class), ("plain", class), ("tunnel", class)])
 }
 
 test "a waiting or unknown appeal has no statement" {
