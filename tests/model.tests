@@ -71,6 +71,7 @@ fn Filing.found(self) -> Map<Road, Vehicle> {
 }
 
 type WindowHours = Int where 0 <= it <= 3
+type HoursAgo = Int where -4 <= it <= 4
 
 // The last two use up the deadline of their call.
 type Send = works | fails_at_once | times_out | is_canceled | hangs | works_too_late
@@ -84,6 +85,8 @@ type Step =
   | post(first_sends: List<Send>, is_up: Bool)
   | post_when_canceled
   | restart(WindowHours)
+  | clear(HoursAgo)
+  | file_each_again
 
 data Entry {
   filing: Filing,
@@ -95,6 +98,7 @@ data Entry {
   refunded: List<Road> = [],
   cents: Int = 0,
   is_paid: Bool = false,
+  is_cleared: Bool = false,  // This hides the entry, and changes nothing for any other.
   // The refunds that were sent while this one waited its turn.
   overtaken_by: Set<AppealId> = Set(),
 }
@@ -317,11 +321,34 @@ fn compare(steps: [Step]) {
         line.sort()
         for edit entry in entries { entry.overtaken_by.clear() }
       }
+      :clear(hours_ago) => {
+        var count = 0
+        for edit entry in entries {
+          is_finished = entry.closed is not none or entry.is_paid
+          if is_finished and entry.due_at_hour < hour - hours_ago and not entry.is_cleared {
+            entry.is_cleared = true
+            count += 1
+          }
+        }
+
+        expect desk.clear_finished(start + 1h * (hour - hours_ago)) == count
+      }
+      :file_each_again => {
+        for at, entry in entries {
+          expect desk.file(appeal_for(at, entry.filing), check_images) fails :already_filed
+        }
+      }
     }
 
     expect desk.next_due() == next_in_line(entries).map(at => start + 1h * entries[at].due_at_hour)
     expect posted == entries.filter(entry => entry.is_paid).sum(entry => entry.cents)
     for at, entry in entries {
+      if entry.is_cleared {
+        expect desk.status(id_at(at)) is none and desk.case(id_at(at)) is none
+        expect desk.statement(id_at(at)) is none
+        continue
+      }
+
       status = desk.status(id_at(at)) else panic("an appeal was lost")
       expect (status is :waiting) == not entry.is_decided
       expect (if status is :closed(reason) { reason } else { none }) == entry.closed
@@ -353,4 +380,18 @@ test "a desk agrees with a plain list" (
   posts = rounds.map(sends => Step.post(sends, false))
   settled = due.map(_ => Step.decide) + posts + [Step.restart(2), :post([], true)]
   runs.keeping(() => compare(filed + steps + caught_up + settled))
+}
+
+// Few of those would file or decide an appeal once another for its trip had been paid and cleared.
+test "a desk that is cleared between batches of appeals agrees with a plain list" (
+  batches: List<(List<Filing>, List<Step>)>,
+) with Images = FakeImages {} {
+  var steps: List<Step> = [:restart(0)]
+  for (filings, later) in batches.first_items(4) {
+    steps += filings.map(filing => Step.file(filing))
+    for _ in 1..filings.size { steps.push(:decide) }  // One is left to wait through the clearing.
+    steps += [Step.post([], true), :clear(-1)] + later
+  }
+
+  runs.keeping(() => compare(steps))
 }
