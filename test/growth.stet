@@ -41,6 +41,8 @@ fn refund_backlog(shape: Shape) -> (Int, Int) {
     :upheld
   })
 
+  if desk.clear_finished(Clock.now() + 1h) != 0 { panic("a waiting appeal was cleared") }
+
   var stated = 0
   while desk.wait_until_due() {
     id = desk.decide_next() else continue
@@ -54,6 +56,10 @@ fn refund_backlog(shape: Shape) -> (Int, Int) {
     paid += refund.cents
     :posted
   })
+
+  cleared = desk.clear_finished(Clock.now() + 1h)
+  if cleared != shape.trips * shape.appeals_per_trip { panic("a paid appeal wasn't cleared") }
+  _ = Desk.resume(desk.save(), 0s, _ => :upheld)
 
   (paid, stated)
 }
