@@ -268,7 +268,8 @@ pub fn Desk.statement(self, id: AppealId) -> Statement? uses nothing {
 }
 
 // The harm itself: no later appeal, payment or restart changes a statement. Each of a desk's
-// methods continues its book, and a resumed desk has the cases that were saved.
+// methods continues its book, and a resumed desk has the cases that were saved. The exception is
+// `clear_finished`, which claims the same of every statement that it leaves.
 pub proof fn a_statement_never_changes(earlier: Desk, later: Desk, id: AppealId) {
   require later.book.continues(earlier.book)
     or identical(later.book.cases.values(), earlier.book.cases.values())
@@ -483,6 +484,8 @@ pub fn Desk.post_refunds(edit self, send: fn(Refund) -> Payments.post) -> Size u
   spec sent_count = send_refund.calls.size
   prove every id, was in old @book.cases {
     if was.status is :owed(_) { line.has(id) and @status(id) is some(:owed(_) | :paid(_)) }
+  } by {
+    prove line.count(other => other == id) == 1
   }
 
   prove every id in line[sent_count..] { @book.is_owed(id) and not line[..sent_count].has(id) }
@@ -510,6 +513,34 @@ proof fn turn_leaves_the_rest(line: [AppealId], turn: Int, earlier: book.Book, n
 // Returns how many. They then have no case, status or statement. Their ids stay used, and their
 // refunds still count against later appeals for the same trips.
 pub fn Desk.clear_finished(edit self, ended_before: Moment) -> Size uses nothing {
+  spec was = (old @book).cases.values()
+
+  // It takes exactly those appeals, and counts them. The rest are as they were, in the same order.
+  claim result == was.count(case => case.is_old(ended_before))
+  claim identical(@book.cases.values(), was.filter(case => not case.is_old(ended_before)))
+  claim every id, case in old @book.cases {
+    if case.is_old(ended_before) {
+      @case(id) is none and @status(id) is none and @statement(id) is none
+    } else {
+      identical(@case(id), case) and @statement(id) == (old self).statement(id)
+    }
+  }
+
+  claim identical(@unposted, old @unposted)
+
+  // The harm itself: no driver who is waiting or still owed is forgotten,
+  claim every id: AppealId {
+    if (old self).status(id) is some(:waiting | :owed(_)) { @status(id) == (old self).status(id) }
+  }
+
+  // and no id, segment or part of a trip's charge can be used again.
+  claim every id: AppealId {
+    @book.has_filed(id) == (old @book).has_filed(id)
+      and @book.refund_of(id) == (old @book).refund_of(id)
+  }
+
+  claim identical(@book.accounts, old @book.accounts)
+
   count = @book.clear(ended_before)
 
   // The waiting appeals have moved up, and the next one to be filed has to come after them.

@@ -1,6 +1,6 @@
 // Every appeal that has been filed, and what has come of it. It's plain data, and uses no ports.
 
-part rebuilding
+part clearing, rebuilding
 
 import ./account { Account, Refund }
 import ./appeal { Appeal, AppealId, Cents, Refusal, Segment, SegmentId, TripId }
@@ -34,10 +34,6 @@ pub fn Case.cents(self) -> Cents {
   if @status is :owed(refund) | :paid(refund) { refund.cents } else { 0 }
 }
 
-fn Case.can_be_cleared(self, ended_before: Moment) -> Bool {
-  @status is :closed(_) | :paid(_) and @review_ends < ended_before
-}
-
 fn Case.stub(self) -> Stub {
   grant = @status.refund().map(refund => Grant {
     trip: @appeal.trip,
@@ -69,6 +65,11 @@ spec fn Case.is_settled_by(self, accounts: Map<TripId, Account>) -> Bool {
   opaque
   review = @review else return true
   account_of(accounts, @appeal.trip).has_settled(@appeal, review, @cents())
+}
+
+proof fn stays_settled(case: Case, earlier: Map<TripId, Account>, now: Map<TripId, Account>) {
+  require account_of(now, case.appeal.trip).continues(account_of(earlier, case.appeal.trip))
+  claim if case.is_settled_by(earlier) { case.is_settled_by(now) }
 }
 
 spec fn Case.cents_on(self, trip: TripId) -> Int {
@@ -154,6 +155,11 @@ pub spec fn Book.differs_only_at(self, earlier: Book, id: AppealId) -> Bool {
   }
 }
 
+// The refund that an appeal is owed or has been paid, even if it has been cleared.
+pub spec fn Book.refund_of(self, id: AppealId) -> Refund? {
+  if @cases.get(id) is some(case) { case.status.refund() } else { (try @cleared.get(id)).refund() }
+}
+
 // All that has been granted for the trip, even to appeals that have been cleared.
 pub spec fn Book.refunded_on(self, trip: TripId) -> Int {
   refunded_on(@cases.values(), trip) + granted_on(@cleared.values(), trip)
@@ -196,7 +202,7 @@ pub fn Book.file(edit self, take appeal: Appeal, review_ends: Moment) fails Refu
     identical(self, old self)
   }
 
-  claim @differs_only_at(old self, appeal.id)
+  claim @differs_only_at(old self, appeal.id) and @owed_count() == (old self).owed_count()
 
   if @has_filed(appeal.id) { fail :already_filed }
   if appeal.refusal() is some(refusal) { fail refusal }
@@ -267,6 +273,7 @@ pub fn Book.decide(edit self, id: AppealId, take verdict: Verdict) {
   proved require @status(id) is some(:waiting)
   claim @cases.get(id) is some(case) and (old self).is_outcome(case, verdict)
   claim @status(id) is some(:closed(_) | :owed(_))
+  claim @owed_count() == (old self).owed_count() + if @is_owed(id) { 1 } else { 0 }
   claim @differs_only_at(old self, id)
 
   edit case = @cases.get(id) else panic("only an appeal that was filed is decided")
@@ -281,6 +288,10 @@ pub fn Book.decide(edit self, id: AppealId, take verdict: Verdict) {
 
   prove every trip: TripId {
     account_of(@accounts, trip).continues(account_of(old @accounts, trip))
+  }
+
+  prove every _, was in old @cases { was.is_settled_by(@accounts) } by {
+    stays_settled(was, old @accounts, @accounts)
   }
 
   prove @cases.get(id) is some(decided) and decided.is_settled_by(@accounts)
@@ -302,26 +313,12 @@ pub fn Book.mark_paid(edit self, id: AppealId) {
   case.status = :paid(refund)
 }
 
-// Cuts each finished appeal whose window ended before that moment down to its stub, and returns how
-// many there were. The accounts stay, so their refunds still count against later appeals.
-pub fn Book.clear(edit self, ended_before: Moment) -> Size {
-  size_before = @cases.size
-  for id, case in @cases {
-    if case.can_be_cleared(ended_before) { @cleared[id] = case.stub() }
-  }
-
-  @cases.retain((_, case) => not case.can_be_cleared(ended_before))
-  size_before - @cases.size
-}
-
 // The harm itself: two appeals for one trip never both hold a refund for the same segment.
 pub proof fn no_segment_is_refunded_twice(book: Book, a: AppealId, b: AppealId, id: SegmentId) {
   require a != b
-  claim if book.cases.get(a) is some(one)
-      and one.status.refund() is some(first)
-      and book.cases.get(b) is some(other)
-      and other.status.refund() is some(second)
-      and one.appeal.trip == other.appeal.trip {
+  claim if book.refund_of(a) is some(first)
+      and book.refund_of(b) is some(second)
+      and first.trip == second.trip {
     not (first.segments.has(id) and second.segments.has(id))
   }
 }
@@ -333,7 +330,11 @@ pub proof fn no_trip_gets_more_than_it_was_charged(book: Book, trip: TripId, cha
     if case.appeal.trip == trip { case.appeal.trip_charge <= charged }
   }
 
-  claim refunded_on(book.cases.values(), trip) <= charged
+  require every _, stub in book.cleared {
+    if stub.grant is some(grant) and grant.trip == trip { grant.trip_charge <= charged }
+  }
+
+  claim book.refunded_on(trip) <= charged
 }
 
 // The harm itself: findings never get a segment refunded at any class but the one that they name.

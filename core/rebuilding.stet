@@ -66,9 +66,54 @@ pub proof fn every_book_keeps_rules(book: Book) {
   claim keep_rules(book.cases.values(), book.cleared.values())
 
   all = all_stubs(book.cases.values(), book.cleared.values())
+  prove every case in book.cases.values() {
+    any stub in all { identical(stub, case.stub()) }
+  }
+
+  prove every kept in book.cleared.values() {
+    any stub in all { identical(stub, kept) }
+  }
+
+  prove every stub in all { stub.refund() == book.refund_of(stub.id) }
+  prove every id, _ in book.cases {
+    any stub in all { stub.id == id }
+  }
+
+  prove every id, _ in book.cleared {
+    any stub in all { stub.id == id }
+  }
+
+  prove every _, account in book.accounts {
+    every refund in account.refunds {
+      any stub in all { stub.refund() == refund }
+    }
+  } by {
+    prove book.refund_of(refund.appeal) == refund
+    prove any stub in all { stub.id == refund.appeal }
+    if all.first_where(stub => stub.id == refund.appeal) is some(stub) {
+      prove stub.refund() == refund
+    }
+  }
+
   prove hold_refunds(book.accounts, all)
   prove have_distinct_ids(all)
+  prove every j in 0..all.size {
+    every i in 0..j {
+      every id: SegmentId {
+        if all[j].grant is some(grant) and grant.segments.has(id) {
+          not all[i].refunds_segment(grant.trip, id)
+        }
+      }
+    }
+  } by {
+    no_segment_is_refunded_twice(book, all[i].id, all[j].id, id)
+  }
+
   prove share_no_segment(all)
+  prove every trip, account in book.accounts {
+    account.charge == 0 or stubs.names_charge(all, trip, account.charge)
+  }
+
   prove are_within_charges(all)
   prove every case in book.cases.values() { is_justified(case, all) } by {
     accounts_judge_alike(book.accounts, all, case)
