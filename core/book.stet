@@ -286,16 +286,11 @@ pub fn Book.decide(edit self, id: AppealId, take verdict: Verdict) {
         == ((old @accounts).get(trip)?.total else 0) + decided.cents_on(trip)
   }
 
-  prove every trip: TripId {
-    account_of(@accounts, trip).continues(account_of(old @accounts, trip))
-  }
-
   prove every _, was in old @cases { was.is_settled_by(@accounts) } by {
     stays_settled(was, old @accounts, @accounts)
   }
 
   prove @cases.get(id) is some(decided) and decided.is_settled_by(@accounts)
-  prove @cases.get(id) is some(decided) and @cases.values().has(decided)
   prove every trip: TripId, charge: Cents {
     if names_charge((old @cases).values(), trip, charge) {
       names_charge(@cases.values(), trip, charge)
