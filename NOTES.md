@@ -3,9 +3,10 @@
 ## Open questions for the owner
 - **Is it acceptable that clearing keeps each appeal's id and refund for good?** Rules 3, 5, 6 and 7
   need them. Without the refund, a new appeal for that trip could be paid for the same segments. If
-  the id could be used again, the appeal could be decided twice, and the bank would take a new refund
-  for a repeat of the old one. So saves still grow, by about 55 bytes for each paid appeal like the
-  ticket's. Dropping those too would take a rule that a trip can't be appealed after some time.
+  the id could be used again, the appeal could be decided twice, and the bank would take a new
+  refund for a repeat of the old one. So saves still grow, by about 50 bytes for each paid appeal
+  like the ticket's. Dropping those too would take a rule that a trip can't be appealed after some
+  time.
 
 ## Rules that must always hold
 1. I get back the class rate difference times the distance, with each segment rounded to the cent

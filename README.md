@@ -11,8 +11,8 @@ Add it with `stet add PATH tolls/appeals`, and put this line under its entry in 
       may use Clock, Timer, tasks, clock.sleep_until
 
 This program finds a car on the bridge, and can't check the tunnel. So it refunds 2.5 km at 150 - 49
-cents, which is 252.5 and rounds to 253. It saves the desk in a file, so its limits need
-`may edit desk.bytes`.
+cents, which is 252.5 and rounds to 253. It clears the finished appeals whose windows ended over 90
+days ago. It saves the desk in a file, so its limits need `may edit desk.bytes`.
 
 ```stet
 import io
@@ -73,6 +73,8 @@ fn handle_appeals() {
 
   loop {
     still_owed = desk.post_refunds(refund => Payments.post("pay.example", refund))
+    cleared = desk.clear_finished(ended_before: Clock.now() - 24h * 90)
+    if cleared > 0 { Log.line("cleared {cleared} old appeals") }
     store(desk)  // Save each payment before the wait,
 
     has_work = if still_owed > 0 { tasks.sleep(1m) is :woke } else { desk.wait_until_due() }
@@ -112,7 +114,8 @@ pay.example: pay 253 cents for appeal A-1
 | `decide_next()` | Runs one decision that is due. The appeal is then closed, or its refund is owed. |
 | `post_refunds(send)` | Sends what's owed, in turn, and returns how many are still owed. Call it again for those. |
 | `status(id)`, `case(id)` | Say what has come of an appeal. |
-| `statement(id)` | Gives a decided appeal's `Statement`. A waiting or unknown appeal has none. |
+| `statement(id)` | Gives a decided appeal's `Statement`. A waiting, unknown or cleared appeal has none. |
+| `clear_finished(ended_before)` | Clears each closed or paid appeal whose window ended before that moment, and returns how many. |
 | `save()`, `Desk.resume(…)` | Carry the appeals, refunds and statements over a restart. A damaged save fails with `Unreadable`. |
 
 Rates are cents per kilometre, to two places, and distances are kilometres, to three. demo/main.stet
@@ -138,6 +141,19 @@ adjustment is negative if the trip's charge cut the lines' sum, and positive if 
 Older saves still resume. A refunded appeal in one has an upheld appeal's statement, and a closed
 one has none.
 
+### Clearing old appeals
+
+Nothing is cleared until you call `clear_finished`, as the loop above does with
+`Clock.now() - 24h * 90`. An appeal that is waiting or still owed its refund stays, whatever moment
+you give. A cleared one has no status, case or statement.
+
+The desk still keeps a cleared appeal's id, and the trip, charge, segment ids and cents of its
+refund. So filing that id again fails with `:already_filed`, even though it has no status, and a
+later appeal for the trip can't get the same segments or money. For 100,000 paid appeals of three
+segments each, clearing takes a save from 28.7 MB to 5.2 MB.
+
+A build from before there was clearing can't read a newer save, even if nothing was cleared.
+
 ## What's proved
 
 - A refund is the sum of rate difference times distance over its appeal's misread segments that
@@ -149,9 +165,14 @@ one has none.
   checked, or else as inconclusive.
 - An appeal has a statement once `decide_next` has decided it, and none while it waits. That has a
   line for each segment, in order, which says who had refunded it by then, or else what was found.
-- No later call changes a statement, and nor does a save and a resume.
+- Until its appeal is cleared, no later call changes a statement, and nor does a save and a resume.
 - An appeal is accepted exactly when its id is new and it has segments, all different, that can be
-  priced. It's then never lost or altered.
+  priced. It's then never altered, and only `clear_finished` removes it.
+- `clear_finished` takes exactly the closed and paid appeals whose windows ended before the moment
+  given, and returns how many. So it never takes one that is waiting or owed. It runs no decision
+  and uses no port. The other appeals, their order and the line of refunds stay as they were.
+- A cleared appeal has no status, case or statement, and never comes back. Its id stays used, and
+  its refund still counts against its trip's segments and charge.
 - A stored decision is run only by `decide_next`, and only for a waiting appeal whose window has
   ended, by the wall clock. That appeal never waits again, and its outcome never changes, except
   that an owed refund becomes paid.
@@ -167,10 +188,12 @@ one has none.
   front. One that isn't confirmed goes to the back, and one that a call didn't reach keeps its
   place. None is sent once the task is canceled. `resume` lines them up in the order of filing.
 - `resume` accepts whatever `save` wrote, and has the same appeals, windows, outcomes and findings,
-  in the same order. This takes two Maps with the same entries in the same order to be the same.
+  in the same order, and the same cleared ids and refunds. This takes two Maps with the same entries
+  in the same order to be the same.
 - `resume` refuses what `save` wrote if any one byte of it has changed.
 
-These hold for every desk, whatever bytes it was resumed from:
+These hold for every desk, whatever bytes it was resumed from. The refunds of cleared appeals count
+in each, but the third doesn't check them, since their rates and findings are gone.
 
 - No two appeals for a trip hold refunds for the same segment.
 - A trip's refunds add up to no more than the highest charge that its refunded appeals name.
@@ -195,8 +218,8 @@ These hold for every desk, whatever bytes it was resumed from:
 
 ## What's only tested
 
-- That an appeal gets the decision that was stored with it, and that `file` and `resume` only store
-  the one that they're given.
+- That an appeal gets the decision that was stored with it, even after others are cleared, and that
+  `file` and `resume` only store the one that they're given.
 - That a decision which panics counts as inconclusive, and ends nothing else.
 - The one-line helpers that call your decision and your `send`, whose calls the proofs count, and
   that your `send` is called in no other way.
@@ -206,12 +229,13 @@ These hold for every desk, whatever bytes it was resumed from:
 - That a save which is cut short is refused.
 - That a save with no checksum or no statements still resumes, and which statements it then has.
 - How a statement is printed.
+- How much clearing shrinks a save.
 - That a back office like the one above refunds a segment once, through crashes and lost payments,
   and that a shutdown neither spoils a decision nor has it run twice. test/readme.sh builds the
   program above, and sends it real signals.
 
-The tests also compare a desk with a plain model, run 200,000 appeals, and time backlogs of ten
-shapes, with verdicts and with findings.
+The tests also compare a desk with a plain model, run 200,000 appeals, clear 100,000, and time
+backlogs of ten shapes, with verdicts and with findings.
 
 ## What's up to you
 
@@ -223,6 +247,8 @@ shapes, with verdicts and with findings.
 - **Save before you post or give out a statement, and resume only the latest save, in one desk.** A
   desk knows only what was saved, so a decision that a crash kept from being saved runs again after
   the restart.
+- **Archive a statement before its appeal is cleared.** The desk can't give it again. Only a save
+  makes clearing last, so after a crash the same appeals may be cleared and counted again.
 - **Guard a decision's one try, as `decide_due` does.** The package sets no time limit. A cancel or
   a deadline reaches a decision that is running, and whatever it returns then is final. A decision
   may shield itself instead, with one call of `tasks.uncanceled` around all of its work.

@@ -6,12 +6,14 @@ work=$PWD/tmp/readme
 rm -rf "$work"
 mkdir -p "$work"
 
-# It gets a second appeal, a window from the environment, and the check below around its own.
+# It gets a second appeal, a window and a later day to clear on from the environment, and the check
+# below around its own.
 sed -n '/^```stet$/,/^```$/p' README.md | sed \
   -e '/^```/d' \
   -e 's/^fn check_images/fn find_classes/' \
   -e 's|^import tolls/appeals|import appeals|' \
   -e 's|window: 1s|window: 1s * number("WINDOW")|' \
+  -e 's|ended_before: Clock.now()|& + 24h * number("DAYS_LATER")|' \
   -e '/desk\.file(appeal,/{p;s|(appeal,|(Appeal { ..appeal, id: "A-2", trip: "T-18" },|;}' \
   > "$work/office.stet"
 
@@ -63,6 +65,13 @@ begin
 run
 sed -e '/checking/d' -e '/^Statement.*A-2/,/^Refund/d' -e '/A-2/d' log | diff printed - \
   || fail "README.md shows something else"
+
+# It clears them after 90 days, and then refuses them when they're filed again.
+run DAYS_LATER=89
+logged 0 cleared
+for _ in 1 2; do run DAYS_LATER=90; done
+logged 1 "cleared 2 old appeals"
+each_is_paid_once
 
 # The first outlasts the 5 s that a cleanup has. The second never waits, so it can't see a signal.
 for check in "TERM WAITS=7" "INT COMPUTES=3"; do

@@ -89,12 +89,13 @@ fn handle_appeals(ids: [AppealId]) -> List<Refund> {
   runs.keeping(() => {
     var desk = open_desk()
     for id in ids {
-      if desk.status(id) is none { _ = desk.file(bridge_appeal(id), check_images) }
+      _ = desk.file(bridge_appeal(id), check_images) catch :already_filed {}
     }
 
     store(desk)
     loop {
       still_owed = desk.post_refunds(refund => Payments.post("pay.example", refund))
+      _ = desk.clear_finished(ended_before: Clock.now() - 24h * 90)
       store(desk)
 
       has_work = if still_owed > 0 { tasks.sleep(1m) is :woke } else { desk.wait_until_due() }
@@ -126,6 +127,22 @@ test "whatever crashes, a back office that saves before it posts refunds a segme
   runs.keeping(() => {
     desk = open_desk()
     for told in copy Drivers.told { expect desk.statement(told.appeal) == told }
+  })
+}
+
+test "whatever crashes while a paid appeal is cleared, it isn't decided or refunded again" {
+  paid = run_back_office(["1"])
+  _ = tasks.sleep(24h * 91)
+  simulate(() => sim.with_crashes(() => {
+    _ = run_back_office(["1", "2"]) catch _ {}
+  }))
+
+  expect run_back_office(["1", "2", "3"]).is_empty()
+  expect paid.size == 1 and Payments.paid.values() == paid
+  expect Images.show_a_car.calls.count(call => call.args.id == "1") == 1
+  runs.keeping(() => {
+    desk = open_desk()
+    expect desk.status("1") is none and desk.status("3") == :closed(:nothing_to_refund)
   })
 }
 
