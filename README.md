@@ -156,15 +156,18 @@ A build from before there was clearing can't read a newer save, even if nothing 
 
 ## What's proved
 
-- A refund is the sum of rate difference times distance over its appeal's misread segments that
-  haven't been refunded, each at the class found and rounded separately with halves going up. It's
-  never negative, and it's cut so that the trip's refunds together don't exceed the charge that the
-  appeal names. It uses up just those segments, and never one that wasn't checked.
+A task that has run out of time counts as canceled here.
+
+- A refund covers its appeal's misread segments that haven't been refunded yet. Each is worth the
+  rate difference at the class found times the distance, rounded separately with halves going up.
+  The refund uses up just those segments, and never one that wasn't checked.
+- A refund is the sum of those amounts, but never negative. It's cut to what the trip's earlier
+  refunds have left of the charge that its appeal names.
 - An appeal is closed as invalid findings exactly when its findings are invalid. Any other that gets
   no refund is closed as nothing to refund if a segment was misread, or else as rejected if each was
   checked, or else as inconclusive.
-- An appeal has a statement once `decide_next` has decided it, and none while it waits. That has a
-  line for each segment, in order, which says who had refunded it by then, or else what was found.
+- An appeal has a statement once `decide_next` has decided it, and none while it waits. Each segment
+  has a line, in order, which names the appeal that had already refunded it, or else what was found.
 - Until its appeal is cleared, no later call changes a statement, and nor does a save and a resume.
 - An appeal is accepted exactly when its id is new and it has segments, all different, that can be
   priced. It's then never altered, and only `clear_finished` removes it.
@@ -187,39 +190,46 @@ A build from before there was clearing can't read a newer save, even if nothing 
 - Refunds take turns. One joins the back of the line when it becomes owed, and they're sent from the
   front. One that isn't confirmed goes to the back, and one that a call didn't reach keeps its
   place. None is sent once the task is canceled. `resume` lines them up in the order of filing.
-- `resume` accepts whatever `save` wrote, and has the same appeals, windows, outcomes and findings,
-  in the same order, and the same cleared ids and refunds. This takes two Maps with the same entries
-  in the same order to be the same.
+- `resume` accepts whatever `save` wrote. It has the same appeals in the same order, with the same
+  window ends, outcomes and findings, and the same cleared ids and refunds.
 - `resume` refuses what `save` wrote if any one byte of it has changed.
 
-These hold for every desk, whatever bytes it was resumed from. The refunds of cleared appeals count
-in each, but the third doesn't check them, since their rates and findings are gone.
+These five hold for every desk, whatever bytes it was resumed from. They count the refunds of
+cleared appeals too, except where they say otherwise.
 
 - No two appeals for a trip hold refunds for the same segment.
 - A trip's refunds add up to no more than the highest charge that its refunded appeals name.
-- A refund covers only segments that its own appeal names and that count as misread, and leaves out
-  only those that another refund has. It's what they're worth at the classes found, or less only if
-  the charge that its appeal names is used up.
+- A refund covers exactly its appeal's misread segments, apart from those that another refund has.
+  It's what they're worth at the classes found, or less only if the charge that its appeal names is
+  used up. This isn't checked once the appeal is cleared, since its rates and findings are gone.
 - A statement's lines and adjustment add up exactly to the appeal's refund, or to zero if it has
   none. The adjustment is positive only if the lines' sum is below zero, and negative only if the
   charge that the appeal names is used up.
-- An appeal that a statement says has already refunded a segment holds a refund for it.
+- If a statement says that another appeal has already refunded a segment, that appeal really has.
 
 ### Where the proofs stop
 
+- The proofs are about one desk and one save. A crash undoes what wasn't saved, so a decision can
+  run again and a cleared appeal can come back. That no money moves twice then also rests on what's
+  up to you, below.
+- A save can't hold decisions. After a restart, every appeal that was waiting gets the one decision
+  that you give `resume`, in place of its own.
+- An appeal that is decided may never have been checked. If its decision panics or the program is
+  short of memory, it can be closed as inconclusive.
+- Trips and segments go by their exact ids, so "T-17" and "t-17" are refunded separately. Nothing
+  checks that the appeals for one trip name the same charge.
 - The checksum is a CRC-32. It can miss damage to several bytes, about once in four billion times,
   and anyone who edits a save on purpose can work out a new one.
 - A save from before there was a checksum is held only to the five rules above, and to the rules of
   filing. They can't show that a waiting appeal's id, trip, segments, charge or window have changed,
   whether a refund was paid, or how a charge was shared among the refunds that it cut. Saving the
   desk again gives it a checksum.
-- The proofs are about one desk and one save. That no money moves twice across a crash also rests on
-  what's up to you, below.
+- The proof that `resume` reads back a save assumes that a Map is just its entries, in order.
 
 ## What's only tested
 
-- That an appeal gets the decision that was stored with it, even after others are cleared, and that
-  `file` and `resume` only store the one that they're given.
+- That an appeal gets the decision that you last gave `file` or `resume` for it, even after others
+  are cleared, and that those two calls never run it.
 - That a decision which panics counts as inconclusive, and ends nothing else.
 - The one-line helpers that call your decision and your `send`, whose calls the proofs count, and
   that your `send` is called in no other way.
