@@ -53,3 +53,53 @@ Each of these was seen, and follows from what README.md, NOTES.md or a comment s
    a second appeal was paid for it. Its id differs, so the bank can't tell that it's a repeat.
 9. **Should saves with no checksum be accepted for good?** In one of them, only two bytes tell a
    paid refund from an owed one, and with those changed the refund is sent again.
+
+## 2027-01-07, a second look at the same code
+
+**No bug found.** The first question below comes closest to being one.
+
+### What was tried
+All of it in native builds, and mostly from a new project that had the package as a dependency.
+- Decisions that panic in a cleanup, a child task, a helper thread or a shield, that ask for
+  petabytes, or that abort their task. Each closed only its own appeal. 100,000 panics took 1 s.
+  A CPU limit around the whole desk stopped the desk, and closed no appeal.
+- Eight tasks passing 8,000 appeals for 1,000 trips to one desk, each id twice, amid failed
+  payments, clearing and resumes. Each trip was paid once, and no appeal was decided early.
+- Five builds, from the first to today's, reading each other's saves. Each read all the older ones,
+  and the older ones refused today's, so a rollback can't drop what was cleared. Saves from before
+  statements, of up to 100,000 appeals for one trip or 200,000 segments in one appeal, resumed in
+  about a second. Today's saves were refused when cut at the front.
+- README.md's back office, built by `stet release`, with an empty save, a folder in its place, a
+  failing write, a save replaced or taken away while it ran, SIGHUP, and SIGKILL at 40 moments around
+  the window's end. It stopped with an error or carried on, and each restart paid what was due.
+- Windows from a microsecond to 30,000 years, long, empty and odd ids, 100,000 appeals for one
+  segment, and a bank that confirms after its time is up, whose refunds stayed owed.
+
+### For the owner to decide
+Each of these was seen. Worst first.
+
+1. **Should filing a backlog take memory by the square of its size?** I filed each appeal with
+   `appeal => look_up(findings, appeal)`, where `findings` is a Map with an entry for each appeal.
+   2,000 appeals took 0.8 GB, 4,000 took 3.4 GB, and 10,000 took 22 GB and 27 s. With the Map in a
+   `Frozen`, 10,000 took 38 MB and 0.1 s. I didn't count it as a bug, since SPEC.md advises a
+   `later fn` for each appeal, and Stet defines that as copying what it captures. But the same cost
+   in `resume` was mended as a bug (05e1de6), and neither README.md nor the compiler warns of it.
+2. **Should a decision be able to miss what was found during its window?** An appeal was filed with
+   `look_up(seen, _)`, and a reviewer then added it to `seen` before its window ended. The decision
+   saw `seen` as it was at filing, so the appeal was closed for good as inconclusive, with no
+   warning. The compiler refuses this only when it's written as a closure. README.md doesn't say how
+   findings that arrive during the window should reach a decision.
+3. **Should README.md's back office start afresh when its save is out of reach?** desk.bytes was a
+   link into a folder, and A-1 was paid. With that folder empty, as when a volume isn't mounted, the
+   program silently began a new desk, and decided and paid A-1 again. Only the bank's idempotency
+   key would stop that, and it wouldn't stop a new appeal for the same segments.
+4. **Should two copies of it be able to run at once?** A second copy was started in the same folder
+   while the first was waiting. Both decided A-1, printed its statement and sent its refund.
+   README.md says to resume in one desk only, but the program that callers copy takes no lock.
+5. **Should a back office be able to store a statement as it is?** README.md says to archive
+   statements before clearing. A caller's record that holds a `Statement` can't be given `is Json`
+   or `is Bytes`, and the compiler's remedies can only be applied inside the package. The caller has
+   to keep the printed text, or copy it into types of its own. `Case` and `Refund` take `is Json`.
+6. **Should an id be able to add a line to a printed statement?** An appeal whose id was `A`, a
+   newline and `Refund: 99999 cents` printed that as its statement's second line, above the real
+   refund of 1,000. It matters only if an id ever comes from outside the back office's own records.
