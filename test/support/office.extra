@@ -9,8 +9,17 @@ fn numbered(appeal: Appeal, n: Int) -> Appeal {
   Appeal { ..appeal, id: AppealId("A-{n}"), trip: appeals.TripId("T-{n}") }
 }
 
+// Holds that many kilobytes at once, and returns a sum that needs all of them.
+fn load(kilobytes: Int) -> Int {
+  var pieces = List<List<u8>>()
+  for _ in 0..kilobytes { pieces.push(List.filled(1_024, u8(1))) }
+  pieces.sum(piece => Int(piece[0]))
+}
+
 fn check_images(appeal: Appeal) -> Verdict {
   Log.line("checking {appeal.id}")
+  kilobytes = if appeal.id == "A-1" and number("RUNS_AWAY") > 0 { 1 << 30 } else { number("LOADS") }
+  if load(kilobytes) != kilobytes { panic("the image wasn't loaded") }
   if appeal.id == "A-1" and number("PANICS") > 0 { panic("the image is damaged") }
 
   busy_until = Clock.monotonic() + 1s * number("COMPUTES")
