@@ -18,7 +18,7 @@ shown() {
 # and gets the check in office.extra around its own.
 shown stet 1 | sed \
   -e 's/^fn check_images/fn find_classes/' \
-  -e 's|^import tolls/appeals|import appeals|' \
+  -e 's|^import tolls/appeals|import cores\nimport appeals|' \
   -e 's|window: 1s|window: 1s * number("WINDOW")|' \
   -e 's|ended_before: Clock.now()|& + 24h * number("DAYS_LATER")|' \
   -e '/desk\.file(appeal,/{s|(appeal,|(numbered(appeal, n),|;s|.*|  for n in 1..=appeal_count() {\n  &\n  }|;}' \
