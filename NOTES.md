@@ -1,6 +1,10 @@
 # Notes
 
 ## Open questions for the owner
+- **Is it acceptable that a decision which fills the memory with `Frozen` values ends the program?**
+  The runtime counts those as the whole program's, so rules 8 and 15 clash there. Rule 15 is kept,
+  since an error loses nothing, and a closed appeal is closed for good. Telling the two apart would
+  take a limit on each decision's memory, which the owner would have to choose.
 - **Is it acceptable that clearing keeps each appeal's id and refund for good?** Rules 3, 5, 6 and 7
   need them. Without the refund, a new appeal for that trip could be paid for the same segments. If
   the id could be used again, the appeal could be decided twice, and the bank would take a new
@@ -27,6 +31,7 @@
 13. My appeal is never cleared while it's waiting, or while I'm still owed its refund.
 14. Clearing takes exactly the finished appeals whose windows ended before the moment given, and
     says how many.
+15. My appeal is never closed because the back office as a whole ran short of memory.
 
 These hold whether a decision gives a verdict or findings, and whatever has been cleared.
 
@@ -52,9 +57,9 @@ These hold whether a decision gives a verdict or findings, and whatever has been
   names that one, whatever was found now.
 - A statement's adjustment is exact, even if it doesn't fit in 64 bits.
 - A decision that panics has had its one try, and its appeal is inconclusive. So is one that the
-  runtime stops for another reason, such as running out of memory. But a panic in a shared value's
-  `edit` method, or in `atomic`, always ends the program, and counts as a real crash. So does a
-  `send` that panics.
+  runtime stops for another reason, such as using up the memory by itself. But a panic in a shared
+  value's `edit` method, or in `atomic`, always ends the program, and counts as a real crash. So
+  does a `send` that panics, and a program that is short of memory, by README.md's rule.
 - The package logs nothing. The runtime's report of a decision's panic doesn't name the appeal.
 - The package sets no time limit on a decision. A cancel or a deadline reaches it, unless it's
   shielded, and what it returns then is final.

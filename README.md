@@ -154,6 +154,27 @@ segments each, clearing takes a save from 28.7 MB to 5.2 MB.
 
 A build from before there was clearing can't read a newer save, even if nothing was cleared.
 
+### Running short of memory
+
+When the program's memory limit (`STET_MEMORY`, or else the container's or the machine's) stops a
+decision, one rule says whose fault that was. **If the rest of the program held three fifths of the
+limit or more, the program is short of memory.** `decide_next` then panics with a message that says
+so, and closes no appeal. That's a real crash, so start again with a higher limit, and the decisions
+that weren't saved run again. Otherwise the decision is to blame, and its appeal alone is closed as
+inconclusive.
+
+The rule can be wrong in both directions:
+
+- A decision that needs more than about a third of the limit can be blamed, though it would have fit
+  beside a smaller desk. So set the limit to at least five times what your largest decision needs.
+- A decision that takes memory without end isn't blamed if the rest of the program already holds
+  three fifths, or if it puts that memory in `Frozen` or shared values, which count as the
+  program's. It then ends the program at each start, until you raise the limit or mend the decision.
+
+The desk sees only the program's limit, and only stops that reach it. So don't run it inside a
+`tasks.isolated` that limits memory. If a decision catches a `tasks.StopReport` of its own whose
+`out_of_shared_memory` is true, have it call `tasks.quit`, since whatever it returns is final.
+
 ## What's proved
 
 A task that has run out of time counts as canceled here.
@@ -214,8 +235,8 @@ cleared appeals too, except where they say otherwise.
   up to you, below.
 - A save can't hold decisions. After a restart, every appeal that was waiting gets the one decision
   that you give `resume`, in place of its own.
-- An appeal that is decided may never have been checked. If its decision panics or the program is
-  short of memory, it can be closed as inconclusive.
+- An appeal that is decided may never have been checked. If its decision panics or uses up the
+  memory by itself, it's closed as inconclusive.
 - Trips and segments go by their exact ids, so "T-17" and "t-17" are refunded separately. Nothing
   checks that the appeals for one trip name the same charge.
 - The checksum is a CRC-32. It can miss damage to several bytes, about once in four billion times,
@@ -231,6 +252,8 @@ cleared appeals too, except where they say otherwise.
 - That an appeal gets the decision that you last gave `file` or `resume` for it, even after others
   are cleared, and that those two calls never run it.
 - That a decision which panics counts as inconclusive, and ends nothing else.
+- That a program which is short of memory ends, and closes no appeal. test/memory.sh runs the back
+  office above under real limits.
 - The one-line helpers that call your decision and your `send`, whose calls the proofs count, and
   that your `send` is called in no other way.
 - The helpers that look up an appeal or ask whether the task is canceled.

@@ -335,6 +335,7 @@ pub fn Desk.wait_until_due(self) -> Bool uses Clock.now, tasks, Timer {
 
 // Runs the decision of the appeal whose window ended first, and returns its id. Any refund that it
 // brings is then owed. Returns none if no window has ended, or if the task has been canceled.
+// Panics, and closes no appeal, if the decision is stopped because the program is short of memory.
 pub fn Desk.decide_next(edit self) -> AppealId? uses Clock.now, tasks {
   // One decision runs at most, and only for a waiting appeal whose window has ended.
   claim StoredDecision.run.calls.size <= 1

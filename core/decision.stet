@@ -15,5 +15,13 @@ pub fn StoredDecision.of(take decision: Decision) -> StoredDecision { StoredDeci
 // A panic ends only the decision, and the runtime reports it on standard error. Don't add
 // `tasks.uncanceled` here: in a package, it cuts a decision's own shield to 5 s past a cancel.
 pub fn StoredDecision.run(self, appeal: Appeal) -> Verdict {
-  tasks.isolated(() => @decision(appeal)) catch tasks.StopReport(_) { :inconclusive }
+  tasks.isolated(() => @decision(appeal)) catch tasks.StopReport(report) {
+    // The rest of the program held three fifths of its memory limit, so the appeal isn't to blame.
+    // This is a panic so that it ends the desk, which could otherwise run the decision again.
+    if report.out_of_shared_memory {
+      panic("the program is short of memory, so it can't decide appeals: raise its limit")
+    }
+
+    :inconclusive
+  }
 }

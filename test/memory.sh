@@ -49,3 +49,9 @@ for way in pieces block growing child_tasks threads; do
   logged 2 "^pay.example"
   for id in A-2 A-3; do logged 1 "pay 253 cents for appeal $id"; done
 done
+
+# README.md gives this limit: what a decision puts in `Frozen` values counts as the program's.
+begin
+pays_or_says_why 3 STET_MEMORY=60M RUNS_AWAY=1 WAY=frozen
+run APPEALS=3
+logged 3 "pay 253 cents"
