@@ -4,7 +4,8 @@
 
 # Starts it with the settings, sends the signal once the condition holds, and waits for it to end.
 stop() {
-  timeout --foreground -s KILL 60 env "${@:3}" ../office >> "$log" 2>&1 &
+  timeout --foreground -s KILL 60 env "${@:3}" ../office $ask >> "$log" 2>&1 &
+  ask=
   for _ in $(seq 600); do eval "$2" && break; sleep 0.1; done
   kill -"$1" $!
   wait $! || fail "after SIG$1 it ended with $?"

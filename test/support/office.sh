@@ -30,9 +30,16 @@ cd "$work/desk"
 
 log=$work/log
 fail() { echo "$1"; tail -n 40 "$log"; exit 1; }
-begin() { rm -f desk.bytes; : > "$log"; }
 logged() { [ "$(grep -c "$2" "$log")" = "$1" ] || fail "expected $1 of: $2"; }
 
+# Empties the folder and the log. The next start then asks for a new desk.
+begin() { rm -rf "$work"/desk/*; : > "$log"; ask=--new; }
+
 # These start it with the settings, and wait for it to end.
-start() { timeout -s KILL 120 env "$@" ../office >> "$log" 2>&1; }
+start() {
+  local args=$ask
+  ask=
+  timeout -s KILL 120 env "$@" ../office $args >> "$log" 2>&1
+}
+
 run() { start "$@" || fail "it ended with $?"; }
