@@ -11,8 +11,8 @@ is_refused() {
   : > "$log"
   ask=${1-}
   start && fail "it started"
-  logged 1 desk.bytes
-  logged 1 ""
+  logged 1 "^error.*desk.bytes"
+  logged 1 "^[^ ]"  # A development build indents a call stack below it.
   [ "$(contents)" = "$before" ] || fail "it wrote something"
 }
 
@@ -45,3 +45,32 @@ mv volume/desk.bytes ../elsewhere
 is_refused
 mv ../elsewhere volume/desk.bytes
 resumes
+
+# Whatever is in a save's place, an ordinary start begins no desk, and --new replaces nothing.
+for damage in ": > desk.bytes" "echo junk > desk.bytes" "mkdir desk.bytes" "ln -s desk.bytes ."; do
+  begin
+  eval "$damage"
+  before=$(contents)
+  for ask in "" --new; do start && fail "it started after: $damage"; done
+  logged 0 "checking\|^pay"
+  [ "$(contents)" = "$before" ] || fail "it wrote something after: $damage"
+done
+
+# Every history of four steps, with the save in the folder or behind a link. It decides and pays
+# exactly when it's asked for a new desk and has no save within reach.
+steps="{ordinary,new,take_away,put_back}"
+for save in desk.bytes volume/desk.bytes; do
+  for history in $(eval echo "$steps,$steps,$steps,$steps"); do
+    begin
+    rm -f ../elsewhere
+    [ $save = desk.bytes ] || { mkdir volume; ln -s $save desk.bytes; }
+    for step in ${history//,/ }; do
+      case $step in
+        ordinary) if [ -f $save ]; then resumes; else is_refused; fi ;;
+        new) if [ -f $save ]; then is_refused --new; else begins_a_desk; fi ;;
+        take_away) [ ! -f $save ] || mv $save ../elsewhere ;;
+        put_back) [ ! -f ../elsewhere ] || mv ../elsewhere $save ;;
+      esac
+    done
+  done
+done
