@@ -68,6 +68,8 @@ These hold whether a decision gives a verdict or findings, and whatever has been
 - On SIGTERM, an interrupt or a cancel, README.md's back office lets the running decision finish,
   starts no other, saves and ends. Each decision has a minute in all, shutdown or not. A refund that
   is still owed is paid after the restart.
+- README.md's back office saves a new desk before it files anything, so the start after a crash is an
+  ordinary one. A link that leads to nothing counts as no save, and `--new` saves through it.
 - A closed appeal uses up no segment. The driver can appeal again, under a new id.
 - Each appeal is judged by the rates and the trip charge that were filed with it, even if an earlier
   appeal for that trip named others.

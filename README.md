@@ -41,9 +41,16 @@ fn check_images(_appeal: Appeal) -> Verdict {
   :findings(found)
 }
 
+// Only `--new` calls this. A desk that began whenever its save was out of reach would pay again.
+fn save_new_desk() {
+  io.update("desk.bytes", saved => {
+    if saved is not none { fail io.error("desk.bytes", :exists) }
+    Desk.new(0s).save()  // A save doesn't hold the window.
+  })
+}
+
 fn open_desk(window: appeals.Window) -> Desk {
-  saved = io.read("desk.bytes") catch io.Error { reason: :missing, .. } { return Desk.new(window) }
-  Desk.resume(saved, window, check_images)
+  Desk.resume(io.read("desk.bytes"), window, check_images)
 }
 
 // A decision that isn't saved runs again, and `as_cleanup` only works until 5 s after a shutdown.
@@ -86,16 +93,32 @@ fn handle_appeals() {
   }
 }
 
-fn main() {
+fn main() -> u8 {
+  match Env.args() {
+    [] => {}
+    [flag] if flag == "--new" => save_new_desk()
+    else => return io.report(2, "the only option is --new, which begins a new desk")
+  }
+
   // A signal cancels the work. A shorter grace period could end the program before it has saved.
   _ = sockets.until_signal([:term, :int], grace: forever, () => {
     // A desk stores functions, so it lives inside this scope. Their providers go outside it.
     with Payments = Bank {} { runs.keeping(() => handle_appeals()) }
   })
+
+  0
 }
 ```
 
-It prints this:
+Start it in one of two ways:
+
+```sh
+office --new  # The first time. This begins a new desk, and is an error if there's a save.
+office        # Every other time. This resumes the save, and is an error if that's missing.
+```
+
+Either error names desk.bytes, and nothing is filed, decided, sent or written. Keep `--new` out of
+whatever restarts the program. The first start prints this:
 
 ```text
 Statement for appeal A-1
@@ -263,6 +286,7 @@ cleared appeals too, except where they say otherwise.
 - That a save with no checksum or no statements still resumes, and which statements it then has.
 - How a statement is printed.
 - How much clearing shrinks a save.
+- That the back office above begins a desk only when it's asked to, and never over a save.
 - That a back office like the one above refunds a segment once, through crashes and lost payments,
   and that a shutdown neither spoils a decision nor has it run twice. test/readme.sh builds the
   program above, and sends it real signals.

@@ -65,8 +65,15 @@ fn bridge_appeal(id: AppealId) -> Appeal {
   Appeal { id, trip: "trip", trip_charge: 1_283, segments: [bridge], claimed: "car" }
 }
 
+fn save_new_desk() {
+  io.update("desk.bytes", saved => {
+    if saved is not none { fail io.error("desk.bytes", :exists) }
+    Desk.new(0s).save()
+  })
+}
+
 fn open_desk() -> Desk {
-  saved = io.read("desk.bytes") catch io.Error { reason: :missing, .. } { return Desk.new(1s) }
+  saved = io.read("desk.bytes")
   Desk.resume(saved, 1s, check_images) catch _ { panic("a save was refused") }
 }
 
@@ -116,8 +123,12 @@ fn run_back_office(ids: [AppealId]) -> List<Refund> {
 
 test "whatever crashes, a back office that saves before it posts refunds a segment once" {
   simulate(() => sim.with_crashes(() => {
-    _ = run_back_office(["1", "2"]) catch _ {}  // The disk may fail, and the next run carries on.
+    // The disk may fail, and the next run carries on. Asking for a new desk again does no harm.
+    save_new_desk() catch _ {}
+    _ = run_back_office(["1", "2"]) catch _ {}
   }))
+
+  save_new_desk() catch io.Error { reason: :exists, .. } {}
 
   // The driver appeals again, in case both decisions were lost.
   paid = run_back_office(["1", "2", "3"])
@@ -131,6 +142,7 @@ test "whatever crashes, a back office that saves before it posts refunds a segme
 }
 
 test "whatever crashes while a paid appeal is cleared, it isn't decided or refunded again" {
+  save_new_desk()
   paid = run_back_office(["1"])
   _ = tasks.sleep(24h * 91)
   simulate(() => sim.with_crashes(() => {
@@ -147,12 +159,14 @@ test "whatever crashes while a paid appeal is cleared, it isn't decided or refun
 }
 
 test "a shutdown during a decision doesn't have it run again" {
+  save_new_desk()
   _ = tasks.limit_waits(1.5s, () => run_back_office(["1"])) catch _ {}
   _ = run_back_office(["1"])
   expect Images.show_a_car.calls.size == 1
 }
 
 test "a payment that fails is sent again" {
+  save_new_desk()
   Payments.post.answer_next(:failed)
   expect run_back_office(["1"]).map(refund => refund.cents) == [253]
 }
@@ -164,6 +178,7 @@ test "without a crash, each decision runs once and each refund is confirmed once
   shutdowns: List<RunMs>,
   failures: FailureCount,
 ) {
+  save_new_desk()
   ids = [AppealId("1"), "2", "3"]
   for _ in 0..failures { Payments.post.answer_next(:failed) }
   for ms in shutdowns {
