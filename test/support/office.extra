@@ -49,3 +49,8 @@ fn check_images(appeal: Appeal) -> Verdict {
   if number("WAITS") == 0 { return find_classes(appeal) }
   if tasks.sleep(1s * number("WAITS")) is :woke { find_classes(appeal) } else { :inconclusive }
 }
+
+fn store(desk: Desk) {
+  write_save(desk)
+  if number("CRASHES_ONCE_DECIDED") > 0 and desk.next_due() is none { panic("it crashed") }
+}
