@@ -21,3 +21,51 @@ ask=
 cp "$project/golden/paid_and_waiting.bytes" desk.bytes
 for _ in 1 2; do run DAYS_LATER=-36500; done
 happened "Statement for appeal A-2,pay 253 cents for appeal A-2"
+
+# It crashes at each step in turn, and again at each step of the restart. It clears all that it can,
+# as soon as it can, and A-1 is closed while A-2 is paid.
+export DAYS_LATER=91 PANICS=1
+is_told_in_time() {
+  for id in A-1 A-2; do
+    grep -o "checking $id\|^Statement.*$id\|^cleared" "$log" | cut -c 1-2 | paste -sd "" \
+      | grep -qE "^(ch)+St(St|cl)*cl$" || fail "$id wasn't told between its decision and clearing"
+  done
+
+  : > "$log"
+  run
+  happened ""
+}
+
+for first in $(seq 100); do
+  begin
+  start CRASHES_AT=$first && break
+  for second in $(seq 100); do
+    begin
+    start CRASHES_AT=$first || true
+    start CRASHES_AT=$second && break
+    run
+    is_told_in_time
+  done
+
+  is_told_in_time
+done
+
+[ $first -gt 10 ] && [ $first -lt 100 ] || fail "it had $first steps, so the crashes are broken"
+
+# A statement that couldn't be written doesn't count as printed.
+begin
+ask=
+../office --new > /dev/full 2> /dev/null && fail "it lost its output without an error"
+run
+logged 2 "^Statement"
+
+# A shutdown that comes while the reader is slow neither loses a statement nor repeats one.
+begin
+ask=
+mkfifo ../output
+APPEALS=2000 timeout --foreground -s KILL 60 ../office --new > ../output 2> /dev/null &
+{ read -r line; kill -TERM $!; sleep 6; echo "$line"; cat; } < ../output >> "$log"
+wait $! || fail "after SIGTERM it ended with $?"
+run APPEALS=2000
+logged 2000 "^Statement"
+[ "$(grep "^Statement" "$log" | sort -u | wc -l)" = 2000 ] || fail "a statement was lost"

@@ -121,6 +121,8 @@ fn run_back_office(ids: [AppealId]) -> List<Refund> {
   sockets.until_signal([:term, :int], grace: forever, () => handle_appeals(ids)).0
 }
 
+fn drivers_told() -> List<AppealId> { Drivers.told.map(statement => statement.appeal) }
+
 test "whatever crashes, a back office that saves before it posts refunds a segment once" {
   simulate(() => sim.with_crashes(() => {
     // The disk may fail, and the next run carries on. Asking for a new desk again does no harm.
@@ -134,7 +136,8 @@ test "whatever crashes, a back office that saves before it posts refunds a segme
   paid = run_back_office(["1", "2", "3"])
   expect paid.map(refund => refund.cents) == [253] and Payments.paid.values() == paid
 
-  // No crash changed what a driver had been told.
+  // Each driver was told, and no crash changed what they had been told.
+  expect Set.of(drivers_told()) == Set.of([AppealId("1"), "2", "3"])
   runs.keeping(() => {
     desk = open_desk()
     for told in copy Drivers.told { expect desk.statement(told.appeal) == told }
@@ -156,6 +159,26 @@ test "whatever crashes while a paid appeal is cleared, it isn't decided or refun
     desk = open_desk()
     expect desk.status("1") is none and desk.status("3") == :closed(:nothing_to_refund)
   })
+}
+
+fn cleared_among(ids: [AppealId]) -> List<AppealId> {
+  runs.keeping(() => {
+    desk = open_desk()
+    ids.filter(id => desk.status(id) is none)
+  })
+}
+
+test "whatever crashes, each driver is told before their appeal is cleared" {
+  ids = [AppealId("A"), "B"]
+  save_appeals(ids)
+  _ = tasks.sleep(24h * 91)  // So each is cleared as soon as it's finished.
+  simulate(() => sim.with_crashes(() => {
+    _ = run_back_office([]) catch _ {}
+  }))
+
+  expect cleared_among(ids).all(id => drivers_told().has(id))
+  _ = run_back_office([])
+  expect cleared_among(ids) == ids and Set.of(drivers_told()) == Set.of(ids)
 }
 
 test "a shutdown during a decision doesn't have it run again" {
@@ -188,6 +211,7 @@ test "without a crash, each decision runs once and each refund is confirmed once
   expect run_back_office(ids).map(refund => refund.cents) == [253]
   expect Images.show_a_car.calls.map(call => call.args.id) == ids
   expect Payments.post.calls.count(call => call.result == :posted) == 1
+  expect drivers_told() == ids
 }
 
 // Saves appeals that are each for a trip of their own.
@@ -289,7 +313,7 @@ test "whenever shutdowns come, each decision gets its minute once, and nothing e
   }
 
   _ = run_back_office([])
-  expect Images.show_a_car.calls.map(call => call.args.id) == ids
+  expect Images.show_a_car.calls.map(call => call.args.id) == ids and drivers_told() == ids
   for at, id in ids {
     status = saved_case(id).status
     if times[at] < 1m { expect status is :paid(_) } else { expect status is :closed(:inconclusive) }

@@ -50,7 +50,24 @@ fn check_images(appeal: Appeal) -> Verdict {
   if tasks.sleep(1s * number("WAITS")) is :woke { find_classes(appeal) } else { :inconclusive }
 }
 
+shared port Steps = StepCounter { next }
+type StepCounter { count: Int = 0 }
+default Steps = StepCounter {}
+
+fn StepCounter.next(edit self) -> Int {
+  @count += 1
+  @count
+}
+
+// There's one on each side of a save, and one before each statement and payment.
+fn step() -> Text {
+  if Steps.next() == number("CRASHES_AT") { panic("it crashed") }
+  ""
+}
+
 fn store(desk: Desk) {
+  _ = step()
   write_save(desk)
+  _ = step()
   if number("CRASHES_ONCE_DECIDED") > 0 and desk.next_due() is none { panic("it crashed") }
 }

@@ -15,10 +15,11 @@ shown() {
 }
 
 # It takes how many appeals to file, their window and a later day to clear on from the environment,
-# and gets office.extra's `check_images` and `store` around its own.
+# and gets office.extra's `check_images` and `store` around its own. It may crash at any `step`.
 shown stet 1 | sed \
   -e 's/^fn check_images/fn find_classes/' \
   -e 's/^fn store/fn write_save/' \
+  -e 's/"{\(statement\|host\)}/"{step()}{\1}/' \
   -e 's|^import tolls/appeals|import cores\nimport appeals|' \
   -e 's|window: 1s|window: 1s * number("WINDOW")|' \
   -e 's|ended_before: Clock.now()|& + 24h * number("DAYS_LATER")|' \
