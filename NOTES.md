@@ -1,6 +1,9 @@
 # Notes
 
 ## Open questions for the owner
+- **Should `clear_finished` itself leave an appeal whose driver hasn't been told?** It doesn't, since
+  rule 14 says that it takes every finished one, and a caller that only uses `statement` would never
+  clear anything again. So rule 16 rests on the back office, which tells before it clears.
 - **Is it acceptable that a decision which fills the memory with `Frozen` values ends the program?**
   The runtime counts those as the whole program's, so rules 8 and 15 clash there. Rule 15 is kept,
   since an error loses nothing, and a closed appeal is closed for good. Telling the two apart would
@@ -32,6 +35,7 @@
 14. Clearing takes exactly the finished appeals whose windows ended before the moment given, and
     says how many.
 15. My appeal is never closed because the back office as a whole ran short of memory.
+16. I'm given my statement before my appeal is cleared, whatever crashes.
 
 These hold whether a decision gives a verdict or findings, and whatever has been cleared.
 
@@ -70,6 +74,9 @@ These hold whether a decision gives a verdict or findings, and whatever has been
   is still owed is paid after the restart.
 - README.md's back office saves a new desk before it files anything, so the start after a crash is an
   ordinary one. A link that leads to nothing counts as no save, and `--new` saves through it.
+- Statements are given in the order of deciding, and reading one with `statement` doesn't count as
+  giving it. If README.md's back office can't write one, it ends with an error before it pays or
+  clears anything more.
 - A closed appeal uses up no segment. The driver can appeal again, under a new id.
 - Each appeal is judged by the rates and the trip charge that were filed with it, even if an earlier
   appeal for that trip named others.
@@ -91,7 +98,7 @@ These hold whether a decision gives a verdict or findings, and whatever has been
   appeals' statements, old and new, still name it as the one that refunded them.
 - Of a cleared appeal, a desk and its saves keep only the id, and if it was paid, the trip, the
   trip's charge, the refunded segments' ids and the cents. For appeals like the ticket's, that's at
-  most a third of the size. A build from before there was clearing can't read a newer save.
+  most a third of the size.
 - A save carries a CRC-32, and `resume` refuses it if that's wrong. A save from before there was one
   is accepted for good, but a build from before then can't read a newer save.
 - An appeal that was closed before there were statements never gets one. A build from before then

@@ -21,7 +21,7 @@ import runs
 import sockets
 import tasks
 import tolls/appeals {
-  Appeal, AppealId, Class, Desk, Findings, Payments, Rate, Refund, Segment, Verdict,
+  Appeal, Class, Desk, Findings, Payments, Rate, Refund, Segment, Statement, Verdict,
 }
 
 type Bank {}
@@ -58,14 +58,15 @@ fn store(desk: Desk) { tasks.uncanceled(forever, () => io.save("desk.bytes", des
 
 // A shutdown waits for the decision that is running, which has a minute in all. No other starts,
 // since the sleep notices a signal. A sleep of 0s can miss one, and so can `tasks.yield_now`.
-fn decide_due(edit desk: Desk) -> List<AppealId> {
-  var decided = List<AppealId>()
+fn decide_due(edit desk: Desk) {
   while tasks.sleep(1us) is :woke {
-    id = tasks.uncanceled(1m, () => desk.decide_next()) else break
-    decided.push(id)
+    if tasks.uncanceled(1m, () => desk.decide_next()) is none { break }
   }
+}
 
-  decided
+// A statement counts as given once this returns. `Console.print` would hide a write that failed.
+fn print_statement(statement: Statement) {
+  tasks.uncanceled(forever, () => io.write_stdout("{statement}\n"))
 }
 
 fn handle_appeals() {
@@ -79,17 +80,17 @@ fn handle_appeals() {
   store(desk)
 
   loop {
+    desk.tell_drivers(print_statement)  // This has to come before clearing.
     still_owed = desk.post_refunds(refund => Payments.post("pay.example", refund))
     cleared = desk.clear_finished(ended_before: Clock.now() - 24h * 90)
     if cleared > 0 { Log.line("cleared {cleared} old appeals") }
-    store(desk)  // Save each payment before the wait,
+    store(desk)  // Save what was printed and paid before the wait,
 
     has_work = if still_owed > 0 { tasks.sleep(1m) is :woke } else { desk.wait_until_due() }
     if not has_work { break }
 
-    decided = decide_due(edit desk)
+    decide_due(edit desk)
     store(desk)  // and each decision before the driver is told or its money moves.
-    for statement in decided.filter_map(id => desk.statement(id)) { Console.print("{statement}") }
   }
 }
 
@@ -135,11 +136,12 @@ pay.example: pay 253 cents for appeal A-1
 | `file(appeal, decision)` | Queues an appeal and returns when its window ends, or fails with a `Refusal`. |
 | `next_due()`, `wait_until_due()` | Say when the next window ends, or sleep until then. |
 | `decide_next()` | Runs one decision that is due. The appeal is then closed, or its refund is owed. |
+| `tell_drivers(tell)` | Calls `tell` with each statement that hasn't been given yet. If that fails, the rest are left for the next call. |
 | `post_refunds(send)` | Sends what's owed, in turn, and returns how many are still owed. Call it again for those. |
 | `status(id)`, `case(id)` | Say what has come of an appeal. |
 | `statement(id)` | Gives a decided appeal's `Statement`. A waiting, unknown or cleared appeal has none. |
 | `clear_finished(ended_before)` | Clears each closed or paid appeal whose window ended before that moment, and returns how many. |
-| `save()`, `Desk.resume(…)` | Carry the appeals, refunds and statements over a restart. A damaged save fails with `Unreadable`. |
+| `save()`, `Desk.resume(…)` | Carry the appeals, refunds and statements over a restart, and which statements have been given. A damaged save fails with `Unreadable`. |
 
 Rates are cents per kilometre, to two places, and distances are kilometres, to three. demo/main.stet
 handles three overlapping appeals for one trip. NOTES.md has the rules, and an open question.
@@ -162,20 +164,21 @@ To word a statement yourself, read its `lines`, `adjustment` and `refund`. A lin
 adjustment is negative if the trip's charge cut the lines' sum, and positive if that was below zero.
 
 Older saves still resume. A refunded appeal in one has an upheld appeal's statement, and a closed
-one has none.
+one has none. Each appeal that was decided in a save from before `tell_drivers` counts as told.
 
 ### Clearing old appeals
 
 Nothing is cleared until you call `clear_finished`, as the loop above does with
 `Clock.now() - 24h * 90`. An appeal that is waiting or still owed its refund stays, whatever moment
-you give. A cleared one has no status, case or statement.
+you give. A cleared one has no status, case or statement, even if that was never given, so call
+`tell_drivers` first.
 
 The desk still keeps a cleared appeal's id, and the trip, charge, segment ids and cents of its
 refund. So filing that id again fails with `:already_filed`, even though it has no status, and a
 later appeal for the trip can't get the same segments or money. For 100,000 paid appeals of three
 segments each, clearing takes a save from 28.7 MB to 5.2 MB.
 
-A build from before there was clearing can't read a newer save, even if nothing was cleared.
+A build from before there was `tell_drivers` can't read a newer save, even if you never call it.
 
 ### Running short of memory
 
@@ -212,6 +215,9 @@ A task that has run out of time counts as canceled here.
   checked, or else as inconclusive.
 - An appeal has a statement once `decide_next` has decided it, and none while it waits. Each segment
   has a line, in order, which names the appeal that had already refunded it, or else what was found.
+- A decided appeal's driver is still to be told until `tell_drivers` has given their statement to a
+  `tell` that returned, or the appeal is cleared. A call that succeeds gives every such statement,
+  in the order of deciding, and leaves none to be given again.
 - Until its appeal is cleared, no later call changes a statement, and nor does a save and a resume.
 - An appeal is accepted exactly when its id is new and it has segments, all different, that can be
   priced. It's then never altered, and only `clear_finished` removes it.
@@ -235,7 +241,8 @@ A task that has run out of time counts as canceled here.
   front. One that isn't confirmed goes to the back, and one that a call didn't reach keeps its
   place. None is sent once the task is canceled. `resume` lines them up in the order of filing.
 - `resume` accepts whatever `save` wrote. It has the same appeals in the same order, with the same
-  window ends, outcomes and findings, and the same cleared ids and refunds.
+  window ends, outcomes and findings, the same cleared ids and refunds, and the same drivers still
+  to be told.
 - `resume` refuses what `save` wrote if any one byte of it has changed.
 
 These five hold for every desk, whatever bytes it was resumed from. They count the refunds of
@@ -277,16 +284,19 @@ cleared appeals too, except where they say otherwise.
 - That a decision which panics counts as inconclusive, and ends nothing else.
 - That a program which is short of memory ends, and closes no appeal. test/memory.sh runs the back
   office above under real limits.
-- The one-line helpers that call your decision and your `send`, whose calls the proofs count, and
-  that your `send` is called in no other way.
+- The one-line helpers that call your decision, your `send` and your `tell`, whose calls the proofs
+  count, and that the last two are called in no other way.
 - The helpers that look up an appeal or ask whether the task is canceled.
 - That over several calls, a refund is sent before any other is sent twice more.
 - That `wait_until_due` sleeps no longer than it has to.
 - That a save which is cut short is refused.
 - That a save with no checksum or no statements still resumes, and which statements it then has.
+- That the appeals which were decided in an older save count as told.
 - How a statement is printed.
 - How much clearing shrinks a save.
 - That the back office above begins a desk only when it's asked to, and never over a save.
+- That the back office above prints each statement after saving its decision and before clearing its
+  appeal, wherever it crashes, and that a shutdown repeats none. test/telling.sh tries each step.
 - That a back office like the one above refunds a segment once, through crashes and lost payments,
   and that a shutdown neither spoils a decision nor has it run twice. test/readme.sh builds the
   program above, and sends it real signals.
@@ -304,8 +314,11 @@ backlogs of ten shapes, with verdicts and with findings.
 - **Save before you post or give out a statement, and resume only the latest save, in one desk.** A
   desk knows only what was saved, so a decision that a crash kept from being saved runs again after
   the restart.
-- **Archive a statement before its appeal is cleared.** The desk can't give it again. Only a save
-  makes clearing last, so after a crash the same appeals may be cleared and counted again.
+- **Archive a statement before its appeal is cleared.** The desk can't give it again. So clear only
+  once `tell_drivers` has succeeded, and have `tell` fail unless the statement is safely out. The
+  program above stops if it can't write one, but what reads its output has to keep them.
+- **Expect repeats after a crash.** Only a save makes telling and clearing last, so the same
+  statement may be given again, and the same appeals may be cleared and counted again.
 - **Guard a decision's one try, as `decide_due` does.** The package sets no time limit. A cancel or
   a deadline reaches a decision that is running, and whatever it returns then is final. A decision
   may shield itself instead, with one call of `tasks.uncanceled` around all of its work.

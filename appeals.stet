@@ -77,6 +77,7 @@ pub unique type Desk {
   book: book.Book,
   queue: Heap<Pending>,
   unposted: Deque<AppealId>,      // The refunds that are owed, in the order that they'll be sent.
+  untold: Deque<AppealId>,        // The statements still to be given, in the order of deciding.
   resumed_with: StoredDecision?,  // The appeals that came from a save all share this.
 }
   claim is_heap(@queue.items(), goes_first)
@@ -96,16 +97,25 @@ pub unique type Desk {
     @unposted.items().count(other => other == id) == if @book.is_owed(id) { 1 } else { 0 }
   }
   claim @unposted.size == @book.owed_count()
+  claim every id in @untold.items() { @book.has_review(id) }
   claim every method except [clear_finished] { @book.continues(old @book) }
   claim every method { @window == old @window }
 
 pub fn Desk.new(window: Window) -> Desk uses nothing {
   claim result.window == window and result.book.cases.is_empty()
 
-  Desk { window, book: book.Book.new(), queue: Heap(), unposted: Deque(), resumed_with: none }
+  Desk {
+    window,
+    book: book.Book.new(),
+    queue: Heap(),
+    unposted: Deque(),
+    untold: Deque(),
+    resumed_with: none,
+  }
 }
 
-data Saved { cases: List<Case>, cleared: List<Stub> = [] }
+// A save from before there was `untold` has none, so its decided appeals count as told.
+data Saved { cases: List<Case>, cleared: List<Stub> = [], untold: List<AppealId> = [] }
 
 Saved is Bytes {
   is_saved = true
@@ -122,22 +132,26 @@ Saved is Bytes {
 data SavedV1 { cases: List<Case> }
 SavedV1 is Bytes
 
-spec fn is_save_of(saved: [u8], earlier: book.Book) -> Bool {
-  checksum.is_intact(saved) and bytes.spells(saved[checksum.header_size..], Saved {
-    cases: earlier.cases.values(),
-    cleared: earlier.cleared.values(),
-  })
+spec fn is_save_of(saved: [u8], earlier: book.Book, untold: [AppealId]) -> Bool {
+  checksum.is_intact(saved)
+    and bytes.spells(saved[checksum.header_size..], Saved {
+      cases: earlier.cases.values(),
+      cleared: earlier.cleared.values(),
+      untold,
+    })
+    and every id in untold { earlier.has_review(id) }
 }
 
 // Everything that a restart needs, apart from the decisions, which can't be saved. Store it after
 // filing, and between `decide_next` and `post_refunds`: a refund that was posted but not stored is
 // unknown to the next desk, which could grant its segments again.
 pub fn Desk.save(self) -> List<u8> uses nothing {
-  claim is_save_of(result, @book)
+  claim is_save_of(result, @book, @untold.items())
 
   checksum.wrap(bytes.encode(Saved {
     cases: @book.cases.values(),
     cleared: @book.cleared.values(),
+    untold: @untold.into_list(),
   }))
 }
 
@@ -154,6 +168,7 @@ pub fn Desk.resume(saved: [u8], window: Window, take decision: Decision) -> Desk
       and bytes.try_decode<Saved>(contents) is some(was)
       and identical(result.book.cases.values(), was.cases)
       and identical(result.book.cleared.values(), was.cleared)
+      and result.untold.items() == was.untold
   }
 
   // A save doesn't hold the line of refunds, so they go in the order of filing.
@@ -164,20 +179,22 @@ pub fn Desk.resume(saved: [u8], window: Window, take decision: Decision) -> Desk
   claim if checksum.has_one_wrong_byte(saved) { fails }
 
   // What a desk saved is never refused, and no appeal or outcome in it is lost, moved or altered.
-  claim every earlier: book.Book {
-    if is_save_of(saved, earlier) {
+  claim every earlier: book.Book, was_untold: List<AppealId> {
+    if is_save_of(saved, earlier, was_untold) {
       succeeds
         and identical(result.book.cases.values(), earlier.cases.values())
         and identical(result.book.cleared.values(), earlier.cleared.values())
+        and result.untold.items() == was_untold
     }
   }
 
   contents = checksum.unwrap(saved) else fail Unreadable {}
-  Saved { cases, cleared } = read_saved(contents) else fail Unreadable {}
-  prove every earlier: book.Book {
-    if is_save_of(saved, earlier) {
+  Saved { cases, cleared, untold } = read_saved(contents) else fail Unreadable {}
+  prove every earlier: book.Book, was_untold: List<AppealId> {
+    if is_save_of(saved, earlier, was_untold) {
       identical(cases, earlier.cases.values())
         and identical(cleared, earlier.cleared.values())
+        and untold == was_untold
         and book.keep_rules(cases, cleared)
     }
   } by {
@@ -185,7 +202,7 @@ pub fn Desk.resume(saved: [u8], window: Window, take decision: Decision) -> Desk
   }
 
   rebuilt = book.Book.of(cases, cleared) else fail Unreadable {}
-  Desk.for_book(rebuilt, window, StoredDecision.of(decision))
+  Desk.for_book(rebuilt, untold, window, StoredDecision.of(decision))
 }
 
 fn read_saved(contents: [u8]) -> Saved? {
@@ -197,9 +214,21 @@ fn read_saved(contents: [u8]) -> Saved? {
   bytes.try_decode<Saved>(contents)
 }
 
-fn Desk.for_book(take saved: book.Book, window: Window, take decision: StoredDecision) -> Desk {
-  claim identical(result.book, saved) and result.window == window
-  claim result.unposted.items() == saved.cases.keys().filter(id => saved.is_owed(id))
+fn Desk.for_book(
+  take saved: book.Book,
+  take untold: List<AppealId>,
+  window: Window,
+  take decision: StoredDecision,
+) -> Desk fails Unreadable {
+  claim succeeds == every id in untold { saved.has_review(id) }
+  claim if succeeds {
+    identical(result.book, saved)
+      and result.window == window
+      and result.unposted.items() == saved.cases.keys().filter(id => saved.is_owed(id))
+      and result.untold.items() == untold
+  }
+
+  if not untold.all(id => saved.has_review(id)) { fail Unreadable {} }
 
   spec cases = saved.cases.values()
   var queue = Heap<Pending>(), unposted = Deque<AppealId>()
@@ -236,7 +265,7 @@ fn Desk.for_book(take saved: book.Book, window: Window, take decision: StoredDec
     }
   }
 
-  Desk { window, book: saved, queue, unposted, resumed_with: decision }
+  Desk { window, book: saved, queue, unposted, untold: Deque.of(untold), resumed_with: decision }
 }
 
 // The appeal that was filed with this id, the end of its review window, and what came of it.
@@ -289,6 +318,7 @@ pub fn Desk.file(edit self, take appeal: Appeal, take decision: Decision) -> Mom
   }
 
   claim @book.differs_only_at(old @book, appeal.id) and identical(@unposted, old @unposted)
+  claim identical(@untold, old @untold)
   claim if succeeds { @book.cases.keys() == (old @book).cases.keys() + [appeal.id] }
 
   due = Clock.now() + @window
@@ -367,6 +397,9 @@ pub fn Desk.decide_next(edit self) -> AppealId? uses Clock.now, tasks {
     identical(@unposted, old @unposted)
   }
 
+  // Its driver is then still to be told, and so is each who was before.
+  claim @untold.items() == (old @untold).items() + if result is some(id) { [id] } else { [] }
+
   // No appeal is held up once its window has ended.
   claim if result is none {
     is_canceled returned true
@@ -387,6 +420,7 @@ pub fn Desk.decide_next(edit self) -> AppealId? uses Clock.now, tasks {
   verdict = decision.run(case.appeal)
   @book.decide(pending.id, verdict)
   if @book.is_owed(pending.id) { @unposted.push_back(pending.id) }
+  @untold.push_back(pending.id)
   pending.id
 }
 
@@ -406,6 +440,42 @@ proof fn front_of_queue_is_next(desk: Desk) {
         prove queued.place == at
       }
     }
+  }
+}
+
+// Calls `tell` with each statement that hasn't been given yet, in the order of deciding. One counts
+// as given once `tell` returns. If that fails, so does this, and the rest are left for a later
+// call. Call it after storing the decisions, and before `clear_finished`.
+pub fn Desk.tell_drivers<E>(edit self, tell: fn(Statement) fails E) fails E uses nothing {
+  spec line = (old @untold).items()
+
+  claim before tell_driver(told, _) {
+    line.get(tell_driver.calls.size) is some(id) and (old self).statement(id) == told
+  }
+
+  // The harm itself: no driver counts as told who hasn't been given their statement.
+  claim every id in line {
+    @untold.items().has(id) or any tell_driver(told, _) returned _ { told.appeal == id }
+  }
+
+  // And none who has is left to be told again.
+  claim if succeeds {
+    @untold.is_empty() and tell_driver.calls.size == line.size
+  } else {
+    0 < tell_driver.calls.size <= line.size
+      and @untold.items() == line[tell_driver.calls.size - 1..]
+  }
+
+  claim identical(@book, old @book) and identical(@unposted, old @unposted)
+
+  for turn in 0..@untold.size {
+    invariant tell_driver.calls.size == turn and @untold.items() == line[turn..]
+    invariant every i in 0..turn {
+      any tell_driver(told, _) returned _ { told.appeal == line[i] }
+    }
+
+    tell_driver(@statement(@untold[0]) else panic("each untold appeal has a statement"), tell)
+    @untold.pop_front()
   }
 }
 
@@ -450,6 +520,7 @@ pub fn Desk.post_refunds(edit self, send: fn(Refund) -> Payments.post) -> Size u
 
   // So a result of 0 means that no driver is still owed anything.
   claim result == @book.owed_count()
+  claim identical(@untold, old @untold)
 
   prove line.all_distinct(id => id)
   for turn in 0..@unposted.size {
@@ -512,7 +583,8 @@ proof fn turn_leaves_the_rest(line: [AppealId], turn: Int, earlier: book.Book, n
 
 // Clears each appeal that is closed or paid, and whose review window ended before that moment.
 // Returns how many. They then have no case, status or statement. Their ids stay used, and their
-// refunds still count against later appeals for the same trips.
+// refunds still count against later appeals for the same trips. Call `tell_drivers` first, since a
+// statement that hasn't been given goes too.
 pub fn Desk.clear_finished(edit self, ended_before: Moment) -> Size uses nothing {
   spec was = (old @book).cases.values()
 
@@ -528,6 +600,7 @@ pub fn Desk.clear_finished(edit self, ended_before: Moment) -> Size uses nothing
   }
 
   claim identical(@unposted, old @unposted)
+  claim @untold.items() == (old @untold).items().filter(id => @book.cases.has(id))
 
   // The harm itself: no driver who is waiting or still owed is forgotten,
   claim every id: AppealId {
@@ -543,6 +616,7 @@ pub fn Desk.clear_finished(edit self, ended_before: Moment) -> Size uses nothing
   claim identical(@book.accounts, old @book.accounts)
 
   count = @book.clear(ended_before)
+  @untold.retain(id => @book.cases.has(id))
 
   // The waiting appeals have moved up, and the next one to be filed has to come after them.
   var waiting = replace(edit @queue, Heap()).into_list()
@@ -554,6 +628,7 @@ pub fn Desk.clear_finished(edit self, ended_before: Moment) -> Size uses nothing
   count
 }
 
-// These two are here for the claims, which can't name a caller's function or one from `tasks`.
+// These three are here for the claims, which can't name a caller's function or one from `tasks`.
 fn send_refund(refund: Refund, send: fn(Refund) -> Payments.post) -> Payments.post { send(refund) }
+fn tell_driver<E>(told: Statement, tell: fn(Statement) fails E) fails E { tell(told) }
 fn is_canceled() -> Bool { tasks.is_canceled() }

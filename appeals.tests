@@ -567,20 +567,26 @@ test "a save in which any one bit has changed is refused" {
 }
 
 // What `busy_desk` saved, before and after saves had a checksum. Then those two saved again, once
-// there were statements, and now.
+// there were statements, once there was clearing, and now.
 const without_checksum: [u8] = embed "golden/without_checksum.bytes"
 const with_checksum: [u8] = embed "golden/with_checksum.bytes"
 const upgraded: [u8] = embed "golden/upgraded.bytes"
 const with_clearing: [u8] = embed "golden/with_clearing.bytes"
+const with_telling: [u8] = embed "golden/with_telling.bytes"
 
 test "what each release saved can still be resumed" {
   runs.keeping(() => {
-    saved = each(without_checksum, with_checksum, upgraded, with_clearing)
+    saved = each(without_checksum, with_checksum, upgraded, with_clearing, with_telling)
     var desk = Desk.resume(saved, 0s, _ => :upheld)
-    expect desk.save() == with_clearing
+    expect desk.save() == with_telling
     expect desk.status("paid") is some(:paid(_)) and desk.status("closed") == :closed(:rejected)
     expect desk.wait_until_due() and desk.decide_next() == "waiting" and desk.post() == 0
     expect Payments.post.calls.map(call => call.args.refund.cents) == [200, 253]
+
+    // Those that were already decided count as told, even the one that was still owed.
+    var told = List<AppealId>()
+    desk.tell_drivers(given => told.push(given.appeal))
+    expect told == ["waiting"]
   })
 }
 
@@ -731,4 +737,16 @@ test "a saved case is held to the refunds that were cleared" {
   twice = reviewed(two_roads("2", ["bridge", "plain"], 600, trip_charge: 3_000), :upheld, [])
   expect resumes_after_clearing([], [twice])
   expect not resumes_after_clearing([bridge], [each(uncut, twice)])
+}
+
+test "a save can't say that a driver is still to be told of an appeal that has no statement" {
+  cases = [
+    Case { ..paid_case("1", "a", 500), review: Review { verdict: :upheld } },
+    closed(:rejected),
+    Case { ..paid_case("3", "b", 0), status: :waiting },
+  ]
+
+  id = each(AppealId("1"), "2", "3", "4", "5")
+  saved = Saved { cases, cleared: [Stub { id: "4", grant: none }], untold: [id] }
+  expect can_resume(checksum.wrap(bytes.encode(saved))) == (id == "1")
 }

@@ -173,6 +173,10 @@ pub fn Book.has_filed(self, id: AppealId) -> Bool { @cases.has(id) or @cleared.h
 
 pub fn Book.is_owed(self, id: AppealId) -> Bool { @status(id) is some(:owed(_)) }
 
+pub fn Book.has_review(self, id: AppealId) -> Bool {
+  @cases.get(id) is some(case) and case.review is not none
+}
+
 pub spec fn Book.owed_count(self) -> Int { @cases.values().count(case => case.status is :owed(_)) }
 
 pub fn Book.is_due(self, id: AppealId, now: Moment) -> Bool {

@@ -81,14 +81,10 @@ fn store(desk: Desk) {
   tasks.uncanceled(forever, () => io.save("desk.bytes", desk.save()))
 }
 
-fn decide_due(edit desk: Desk) -> List<AppealId> {
-  var decided = List<AppealId>()
+fn decide_due(edit desk: Desk) {
   while tasks.sleep(1us) is :woke {
-    id = tasks.uncanceled(1m, () => desk.decide_next()) else break
-    decided.push(id)
+    if tasks.uncanceled(1m, () => desk.decide_next()) is none { break }
   }
-
-  decided
 }
 
 // Returns the refunds that the desk counts as paid.
@@ -101,6 +97,7 @@ fn handle_appeals(ids: [AppealId]) -> List<Refund> {
 
     store(desk)
     loop {
+      desk.tell_drivers(Drivers.tell)
       still_owed = desk.post_refunds(refund => Payments.post("pay.example", refund))
       _ = desk.clear_finished(ended_before: Clock.now() - 24h * 90)
       store(desk)
@@ -108,9 +105,8 @@ fn handle_appeals(ids: [AppealId]) -> List<Refund> {
       has_work = if still_owed > 0 { tasks.sleep(1m) is :woke } else { desk.wait_until_due() }
       if not has_work { break }
 
-      decided = decide_due(edit desk)
+      decide_due(edit desk)
       store(desk)
-      for statement in decided.filter_map(id => desk.statement(id)) { Drivers.tell(statement) }
     }
 
     ids.filter_map(id => if desk.status(id) is some(:paid(refund)) { refund } else { none })

@@ -71,6 +71,7 @@ fn Filing.found(self) -> Map<Road, Vehicle> {
 }
 
 type WindowHours = Int where 0 <= it <= 3
+type FewDrivers = Int where 0 <= it <= 2
 type HoursAgo = Int where -4 <= it <= 4
 
 // The last two use up the deadline of their call.
@@ -84,6 +85,7 @@ type Step =
   | decide
   | post(first_sends: List<Send>, is_up: Bool)
   | post_when_canceled
+  | tell(fails_after: FewDrivers?)
   | restart(WindowHours)
   | clear(HoursAgo)
   | file_each_again
@@ -115,6 +117,8 @@ fn note_send(edit entries: [Entry], sent: AppealId) {
     }
   }
 }
+
+data OutOfPaper {}
 
 fn answer(send: Send) -> Payments.post {
   if send is :hangs | :works_too_late { _ = tasks.sleep(forever) }
@@ -249,6 +253,7 @@ with Clock = clock.FakeClock.new()
 fn compare(steps: [Step]) {
   var desk = Desk.new(2h), entries = List<Entry>(), hour = 0, window = 2, posted = 0
   var line = List<Int>()  // The entries that are owed, in the order that they'll be sent.
+  var untold = List<Int>()
   sim.allow_panics(steps.count(step => {
     step is :file(filing) and filing.answer is :inconclusive and filing.trouble is not :returns
   }))
@@ -283,6 +288,7 @@ fn compare(steps: [Step]) {
         if due is some(at) {
           entries[at] = decided(entries, at)
           if entries[at].is_owed() { line.push(at) }
+          untold.push(at)
         }
       }
       :post(first_sends, is_up) => {
@@ -315,6 +321,19 @@ fn compare(steps: [Step]) {
         still_owed = tasks.limit_waits(0s, () => desk.post_refunds(_ => panic("it was sent")))
         expect still_owed == line.size
       }
+      :tell(fails_after) => {
+        var told = List<AppealId>(), has_failed = false
+        desk.tell_drivers(statement => {
+          if told.size == fails_after { fail OutOfPaper {} }
+          told.push(statement.appeal)
+        }) catch OutOfPaper(_) {
+          has_failed = true
+        }
+
+        expect told == untold.first_items(fails_after else untold.size).map(id_at)
+        untold.remove_range(0, told.size)
+        expect has_failed == not untold.is_empty()
+      }
       :restart(hours) => {
         desk = Desk.resume(desk.save(), 1h * hours, check_images)
         window = hours
@@ -331,6 +350,7 @@ fn compare(steps: [Step]) {
           }
         }
 
+        untold.retain(at => not entries[at].is_cleared)
         expect desk.clear_finished(start + 1h * (hour - hours_ago)) == count
       }
       :file_each_again => {
@@ -378,7 +398,8 @@ test "a desk agrees with a plain list" (
 
   // Few would post twice with several refunds owed, either.
   posts = rounds.map(sends => Step.post(sends, false))
-  settled = due.map(_ => Step.decide) + posts + [Step.restart(2), :post([], true)]
+  settled =
+    due.map(_ => Step.decide) + posts + [Step.tell(1), :restart(2), :tell(none), :post([], true)]
   runs.keeping(() => compare(filed + steps + caught_up + settled))
 }
 

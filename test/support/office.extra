@@ -6,7 +6,7 @@ fn number(name: Literal) -> Int { Env.get(name)?.to_int() else 0 }
 fn appeal_count() -> Int { Env.get("APPEALS")?.to_int() else 2 }
 
 fn numbered(appeal: Appeal, n: Int) -> Appeal {
-  Appeal { ..appeal, id: AppealId("A-{n}"), trip: appeals.TripId("T-{n}") }
+  Appeal { ..appeal, id: appeals.AppealId("A-{n}"), trip: appeals.TripId("T-{n}") }
 }
 
 type Way = pieces | block | growing | child_tasks | threads | frozen
