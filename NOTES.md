@@ -77,6 +77,8 @@ These hold whether a decision gives a verdict or findings, and whatever has been
 - Statements are given in the order of deciding, and reading one with `statement` doesn't count as
   giving it. If README.md's back office can't write one, it ends with an error before it pays or
   clears anything more.
+- README.md's table of findings never forgets one, even when its appeal is cleared. A finding counts
+  once `record` has returned. A line of its file that can't be read is logged and skipped.
 - A closed appeal uses up no segment. The driver can appeal again, under a new id.
 - Each appeal is judged by the rates and the trip charge that were filed with it, even if an earlier
   appeal for that trip named others.

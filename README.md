@@ -166,6 +166,76 @@ adjustment is negative if the trip's charge cut the lines' sum, and positive if 
 Older saves still resume. A refunded appeal in one has an upheld appeal's statement, and a closed
 one has none. Each appeal that was decided in a save from before `tell_drivers` counts as told.
 
+### Keeping a table of findings
+
+Reviewers find things during the window, so a decision has to read your table when it runs. Put this
+in findings.stet. Each decision then sees all that was recorded before it runs, even before a
+restart, and memory grows only in step with the number of appeals.
+
+```stet
+// What reviewers have found so far. It's behind a port, so no decision has a copy of it.
+
+import tolls/appeals { Appeal, AppealId, Class, Findings, SegmentId, Verdict }
+import io
+import json { Json }
+
+pub data Finding { appeal: AppealId, segment: SegmentId, class: Class }
+Finding is Json { is_saved = true }
+
+pub shared port Reviews = Table { add, found_for }
+pub type Table { found: Map<AppealId, Findings> = Map() }
+
+fn Table.add(edit self, finding: Finding) {
+  @found.get_or_insert(finding.appeal, Findings())[finding.segment] = finding.class
+}
+
+fn Table.found_for(self, id: AppealId) -> Findings { @found.get(id) else Findings() }
+
+// Reviewers call this. It replaces any earlier finding for that segment of that appeal.
+pub fn record(finding: Finding) {
+  io.append_lines("findings.jsonl", "{json.encode(finding)}\n")
+  Reviews.add(finding)
+}
+
+// This is the decision. It reads the table when it runs.
+pub fn look_up(appeal: Appeal) -> Verdict { :findings(Reviews.found_for(appeal.id)) }
+
+// A missing file is an error, since an empty table would close each appeal that is waiting.
+pub fn load() -> Table {
+  var table = Table {}
+  for at, line in io.read("findings.jsonl").utf8_lossy().lines() {
+    finding = json.decode_saved<Finding>(line) catch _ {
+      Log.line("skipping line {at + 1} of findings.jsonl")  // A crash can cut a `record` short.
+      continue
+    }
+
+    table.add(finding)
+  }
+
+  table
+}
+```
+
+Create an empty findings.jsonl once, and add `may edit findings.jsonl` to your limits. Then add the
+first of these lines to the back office, and put the others in place of its `check_images` and its
+`with`. Reviewers call `findings.record` from any task inside that `with`. What another program adds
+to the file isn't seen until a restart.
+
+```stet
+import ./findings { Reviews }
+fn check_images(appeal: Appeal) -> Verdict { findings.look_up(appeal) }
+with Payments = Bank {}, Reviews = findings.load() { runs.keeping(() => handle_appeals()) }
+```
+
+**Don't hand the table itself to a decision.** A stored decision copies what it's given when it's
+filed. The package can't see or change that, and both of these compile with no warning:
+
+- **`desk.file(appeal, look_up(table, _))` misses what's recorded later.** It sees the table as it
+  was at filing, so an appeal that a reviewer upholds during its window is closed as inconclusive.
+  The same goes for a decision that you give `resume`, and for a table in a `Frozen`.
+- **`desk.file(appeal, filed => look_up(table, filed))` copies the table for each appeal,** as the
+  first way does too. With findings for each, 4,000 appeals take 3.4 GB.
+
 ### Clearing old appeals
 
 Nothing is cleared until you call `clear_finished`, as the loop above does with
@@ -294,6 +364,8 @@ cleared appeals too, except where they say otherwise.
 - That the appeals which were decided in an older save count as told.
 - How a statement is printed.
 - How much clearing shrinks a save.
+- That the table of findings above gives a decision all that was recorded, in memory that goes by
+  the number of appeals. demo/findings.stet is that code, and test/findings.sh checks that it is.
 - That the back office above begins a desk only when it's asked to, and never over a save.
 - That the back office above prints each statement after saving its decision and before clearing its
   appeal, wherever it crashes, and that a shutdown repeats none. test/telling.sh tries each step.

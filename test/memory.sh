@@ -1,6 +1,7 @@
 #!/usr/bin/env bash
 # Runs README.md's back office under real limits on its memory.
 . test/support/office.sh
+shown stet 1 | build
 
 # How many different appeals have a line like this.
 appeals_with() { grep "$1" "$log" | sort -u | wc -l; }

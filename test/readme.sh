@@ -1,6 +1,7 @@
 #!/usr/bin/env bash
 # Runs README.md's back office, and stops it with real signals.
 . test/support/office.sh
+shown stet 1 | build
 
 # Starts it with the settings, sends the signal once the condition holds, and waits for it to end.
 stop() {

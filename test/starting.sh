@@ -1,6 +1,7 @@
 #!/usr/bin/env bash
 # Starts README.md's back office with and without its save.
 . test/support/office.sh
+shown stet 1 | build
 export APPEALS=1
 
 contents() { ls -AR; cat desk.bytes 2> /dev/null | cksum; }

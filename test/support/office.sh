@@ -1,5 +1,5 @@
-# Builds the back office from README.md's own text, for the scripts that source this. Each gets a
-# folder of its own, and is left in it.
+# Helps a script to build and run the back office from README.md's own text. Each script that sources
+# this gets a folder of its own, and is left in it.
 set -eu
 
 project=$PWD
@@ -14,22 +14,26 @@ shown() {
     "$project/README.md"
 }
 
-# It takes how many appeals to file, their window and a later day to clear on from the environment,
-# and gets office.extra's `check_images` and `store` around its own. It may crash at any `step`.
-shown stet 1 | sed \
-  -e 's/^fn check_images/fn find_classes/' \
-  -e 's/^fn store/fn write_save/' \
-  -e 's/"{\(statement\|host\)}/"{step()}{\1}/' \
-  -e 's|^import tolls/appeals|import cores\nimport appeals|' \
-  -e 's|window: 1s|window: 1s * number("WINDOW")|' \
-  -e 's|ended_before: Clock.now()|& + 24h * number("DAYS_LATER")|' \
-  -e '/desk\.file(appeal,/{s|(appeal,|(numbered(appeal, n),|;s|.*|  for n in 1..=appeal_count() {\n  &\n  }|;}' \
-  | cat - test/support/office.extra > "$work/office.stet"
+# Builds the back office that's on standard input. It takes how many appeals to file, their window
+# and a later day to clear on from the environment, and gets office.extra's `check_images` and
+# `store` around its own. It may crash at any `step`.
+build() (
+  cd "$project"
+  sed \
+    -e 's/^fn check_images/fn find_classes/' \
+    -e 's/^fn store/fn write_save/' \
+    -e 's/"{\(statement\|host\)}/"{step()}{\1}/' \
+    -e 's|^import tolls/appeals|import cores\nimport appeals|' \
+    -e 's|window: 1s|window: 1s * number("WINDOW")|' \
+    -e 's|ended_before: Clock.now()|& + 24h * number("DAYS_LATER")|' \
+    -e '/desk\.file(appeal,/{s|(appeal,|(numbered(appeal, n),|;s|.*|  for n in 1..=appeal_count() {\n  &\n  }|;}' \
+    | cat - test/support/office.extra > "$work/office.stet"
 
-stet build "$work/office.stet" --dev -o "$work/office" > "$work/build.log" 2>&1 \
-  || { cat "$work/build.log"; exit 1; }
+  stet build "$work/office.stet" --dev -o "$work/office" > "$work/build.log" 2>&1 \
+    || { cat "$work/build.log"; exit 1; }
+)
+
 cd "$work/desk"
-
 log=$work/log
 fail() { echo "$1"; tail -n 40 "$log"; exit 1; }
 logged() { [ "$(grep -c "$2" "$log")" = "$1" ] || fail "expected $1 of: $2"; }
