@@ -8,12 +8,6 @@
   The runtime counts those as the whole program's, so rules 8 and 15 clash there. Rule 15 is kept,
   since an error loses nothing, and a closed appeal is closed for good. Telling the two apart would
   take a limit on each decision's memory, which the owner would have to choose.
-- **Is it acceptable that clearing keeps each appeal's id and refund for good?** Rules 3, 5, 6 and 7
-  need them. Without the refund, a new appeal for that trip could be paid for the same segments. If
-  the id could be used again, the appeal could be decided twice, and the bank would take a new
-  refund for a repeat of the old one. So saves still grow, by about 50 bytes for each paid appeal
-  like the ticket's. Dropping those too would take a rule that a trip can't be appealed after some
-  time.
 
 ## Rules that must always hold
 1. I get back the class rate difference times the distance, with each segment rounded to the cent
@@ -98,9 +92,11 @@ These hold whether a decision gives a verdict or findings, and whatever has been
 - A cleared appeal's id stays used, so filing it again is refused as already filed.
 - A cleared appeal's refund still uses up its segments, and its share of the trip's charge. Other
   appeals' statements, old and new, still name it as the one that refunded them.
-- Of a cleared appeal, a desk and its saves keep only the id, and if it was paid, the trip, the
-  trip's charge, the refunded segments' ids and the cents. For appeals like the ticket's, that's at
-  most a third of the size.
+- A cleared appeal's id and refund are kept for good, since rules 3, 5, 6 and 7 need them. So saves
+  still grow, by about 50 bytes for each paid appeal of three segments.
+- Of a cleared appeal, a save keeps only the id, and if it was paid, the trip, the trip's charge,
+  the refunded segments' ids and the cents. For an appeal of three segments, that's at most a third
+  of the size. A running desk keeps the same, and also remembers the trip of one that wasn't paid.
 - A save carries a CRC-32, and `resume` refuses it if that's wrong. A save from before there was one
   is accepted for good, but a build from before then can't read a newer save.
 - An appeal that was closed before there were statements never gets one. A build from before then
