@@ -1,9 +1,9 @@
 # Notes
 
 ## Open questions for the owner
-- **Should `clear_finished` itself leave an appeal whose driver hasn't been told?** It doesn't, since
-  rule 14 says that it takes every finished one, and a caller that only uses `statement` would never
-  clear anything again. So rule 16 rests on the back office, which tells before it clears.
+- **Should `clear_finished` itself leave an appeal whose driver hasn't been told?** It doesn't,
+  since rule 14 says that it takes every finished one, and a caller that only uses `statement` would
+  never clear anything again. So rule 16 rests on the back office, which tells before it clears.
 - **Is it acceptable that a decision which fills the memory with `Frozen` values ends the program?**
   The runtime counts those as the whole program's, so rules 8 and 15 clash there. Rule 15 is kept,
   since an error loses nothing, and a closed appeal is closed for good. Telling the two apart would
@@ -66,8 +66,8 @@ These hold whether a decision gives a verdict or findings, and whatever has been
 - On SIGTERM, an interrupt or a cancel, README.md's back office lets the running decision finish,
   starts no other, saves and ends. Each decision has a minute in all, shutdown or not. A refund that
   is still owed is paid after the restart.
-- README.md's back office saves a new desk before it files anything, so the start after a crash is an
-  ordinary one. A link that leads to nothing counts as no save, and `--new` saves through it.
+- README.md's back office saves a new desk before it files anything, so the start after a crash is
+  an ordinary one. A link that leads to nothing counts as no save, and `--new` saves through it.
 - Statements are given in the order of deciding, and reading one with `statement` doesn't count as
   giving it. If README.md's back office can't write one, it ends with an error before it pays or
   clears anything more.

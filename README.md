@@ -169,7 +169,7 @@ one has none. Each appeal that was decided in a save from before `tell_drivers` 
 ### Keeping a table of findings
 
 Reviewers find things during the window, so a decision has to read your table when it runs. Put this
-in findings.stet. Each decision then sees all that was recorded before it runs, even before a
+in findings.stet. Each decision then sees all that was recorded before it runs, even across a
 restart, and memory grows only in step with the number of appeals.
 
 ```stet

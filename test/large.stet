@@ -47,6 +47,14 @@ fn refund_backlog(trip_count: Size, long_trip_segments: Size) -> Int {
     panic("a statement lost a line")
   }
 
+  var told = 0, stated = 0
+  desk.tell_drivers(given => {
+    told += 1
+    stated += given.refund
+  })
+
+  if told != 2 * (trip_count + 1) or stated != paid { panic("a driver wasn't told once") }
+
   paid
 }
 

@@ -1,5 +1,5 @@
-# Helps a script to build and run the back office from README.md's own text. Each script that sources
-# this gets a folder of its own, and is left in it.
+# Helps a script to build and run the back office from README.md's own text. Each script that
+# sources this gets a folder of its own, and is left in it.
 set -eu
 
 project=$PWD
