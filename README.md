@@ -333,6 +333,8 @@ cleared appeals too, except where they say otherwise.
 - The proofs are about one desk and one save. A crash undoes what wasn't saved, so a decision can
   run again and a cleared appeal can come back. That no money moves twice then also rests on what's
   up to you, below.
+- `tell_drivers` is proved for a `tell` that only returns or fails. That it's called after a save
+  and before clearing is up to the back office, and is only tested.
 - A save can't hold decisions. After a restart, every appeal that was waiting gets the one decision
   that you give `resume`, in place of its own.
 - An appeal that is decided may never have been checked. If its decision panics or uses up the
