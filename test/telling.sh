@@ -16,7 +16,7 @@ happened "Statement for appeal A-1,Statement for appeal A-2,\
 pay 253 cents for appeal A-1,pay 253 cents for appeal A-2,cleared 2 old appeals"
 
 # The release before this rule saved these two. A-1 has been paid, and A-2 is waiting. Their windows
-# ended in January 2027, so the day is set back to keep them from being cleared.
+# ended in 2020, so the day is set back to keep them from being cleared.
 begin
 ask=
 cp "$project/golden/paid_and_waiting.bytes" desk.bytes
