@@ -144,7 +144,7 @@ pay.example: pay 253 cents for appeal A-1
 | `save()`, `Desk.resume(…)` | Carry the appeals, refunds and statements over a restart, and which statements have been given. A damaged save fails with `Unreadable`. |
 
 Rates are cents per kilometre, to two places, and distances are kilometres, to three. demo/main.stet
-handles three overlapping appeals for one trip. NOTES.md has the rules, and two open questions.
+handles three overlapping appeals for one trip. NOTES.md has the rules.
 
 ### Verdicts, findings and statements
 
