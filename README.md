@@ -6,27 +6,50 @@ the class difference on the segments that were misread, and gives the driver a s
 
 ## Using it
 
-Add it with `stet add PATH tolls/appeals`, and put this line under its entry in your package.stet:
+Run these in an empty folder, with this package's folder in place of PATH.
 
-      may use Clock, Timer, tasks, clock.sleep_until
+```sh
+stet new . tool empty --name office
+stet add PATH tolls/appeals
+echo '  may use Clock, Timer, tasks, clock.sleep_until' >> package.stet
+```
 
-This program finds a car on the bridge, and can't check the tunnel. So it refunds 2.5 km at 150 - 49
-cents, which is 252.5 and rounds to 253. It clears the finished appeals whose windows ended over 90
-days ago. It saves the desk in a file, so its limits need `may edit desk.bytes`.
+Save this as src/main.stet. It finds a car on the bridge, and can't check the tunnel. So it refunds
+2.5 km at 150 - 49 cents, which is 252.5 and rounds to 253.
 
-```stet
+```stet file=src/main.stet
+// A back office's own part: its appeals, its decision, its bank and how it tells drivers.
+
+import tolls/appeals { Appeal, Class, Payments, Rate, Refund, Segment, Statement, Verdict }
 import io
 import net
 import runs
-import sockets
 import tasks
-import tolls/appeals {
-  Appeal, Class, Desk, Findings, Payments, Rate, Refund, Segment, Statement, Verdict,
+import ./office
+
+// Rates are cents per kilometre, to two places, and distances are kilometres, to three.
+pub fn new_appeal() -> Appeal {
+  rates = Map.of_pairs([(Class("truck"), Rate(150)), (Class("car"), Rate(49))])
+  bridge = Segment { id: "bridge", distance: 2.5, charged_as: "truck", rates }
+  segments = [bridge, Segment { ..bridge, id: "tunnel", distance: 1.5 }]
+  Appeal { id: "A-1", trip: "T-17", trip_charge: 600, segments, claimed: "car" }
 }
 
-type Bank {}
+// Look at the roadside images here. This may use your ports, and may wait.
+pub fn check_images(_appeal: Appeal) -> Verdict {
+  var found = appeals.Findings()
+  found["bridge"] = "car"
+  :findings(found)
+}
 
-Bank is Payments {
+// A statement counts as given once this returns. `Console.print` would hide a write that failed.
+pub fn print_statement(statement: Statement) {
+  tasks.uncanceled(forever, () => io.write_stdout("{statement}\n"))
+}
+
+pub data Bank {}
+
+pub Bank is Payments {
   // A refund is sent until you answer :posted, so use refund.appeal as an idempotency key.
   fn post(self, host: net.Host, refund: Refund) -> Payments.post {
     Console.print("{host}: pay {refund.cents} cents for appeal {refund.appeal}")
@@ -34,11 +57,70 @@ Bank is Payments {
   }
 }
 
-// Look at the roadside images here. This may use your ports, and may wait.
-fn check_images(_appeal: Appeal) -> Verdict {
-  var found = Findings()
-  found["bridge"] = "car"
-  :findings(found)
+fn main() -> u8 {
+  office.start(() => with Payments = Bank {} {
+    // A desk stores functions, so it lives inside this scope. Their providers go outside it.
+    runs.keeping(() => office.handle_appeals([new_appeal()], check_images, print_statement))
+  })
+}
+```
+
+Save this as src/office.stet. Both files are in demo/, where the tests run them.
+
+```stet file=src/office.stet
+// Runs a desk that is saved in desk.bytes, so that it can be stopped or crash at any point.
+
+import tolls/appeals { Appeal, Decision, Desk, Payments, Statement, Window }
+import io
+import sockets
+import tasks
+
+pub data Settings {
+  window: Window = 1s,
+  keep_for: Duration = 24h * 90,  // How long a finished appeal stays, from the end of its window.
+}
+
+// Reads the command line, and then runs `work` until it ends or a signal cancels it.
+pub fn start<E>(work: fn() fails E) -> u8 {
+  match Env.args() {
+    [] => {}
+    [flag] if flag == "--new" => save_new_desk()
+    else => return io.report(2, "the only option is --new, which begins a new desk")
+  }
+
+  // A shorter grace period could end the program before it has saved.
+  _ = sockets.until_signal([:term, :int], grace: forever, work)
+  0
+}
+
+// Files the new appeals, and carries on until no appeal is waiting and no refund is owed.
+pub fn handle_appeals<E>(
+  new_appeals: [Appeal],
+  take decision: Decision,
+  tell: fn(Statement) fails E,
+  settings: Settings = Settings {},
+  store: fn(Desk) fails io.Error = save_desk,
+) {
+  var desk = Desk.resume(io.read("desk.bytes"), settings.window, decision)
+  for appeal in new_appeals {
+    _ = desk.file(appeal, decision) catch refusal { Console.print("refused: {refusal}") }
+  }
+
+  store(desk)
+
+  loop {
+    desk.tell_drivers(tell)  // This has to come before clearing.
+    still_owed = desk.post_refunds(refund => Payments.post("pay.example", refund))
+    cleared = desk.clear_finished(ended_before: Clock.now() - settings.keep_for)
+    if cleared > 0 { Log.line("cleared {cleared} old appeals") }
+    store(desk)  // Save what was told and paid before the wait,
+
+    has_work = if still_owed > 0 { tasks.sleep(1m) is :woke } else { desk.wait_until_due() }
+    if not has_work { break }
+
+    decide_due(edit desk)
+    store(desk)  // and each decision before the driver is told or its money moves.
+  }
 }
 
 // Only `--new` calls this. A desk that began whenever its save was out of reach would pay again.
@@ -49,12 +131,10 @@ fn save_new_desk() {
   })
 }
 
-fn open_desk(window: appeals.Window) -> Desk {
-  Desk.resume(io.read("desk.bytes"), window, check_images)
-}
-
 // A decision that isn't saved runs again, and `as_cleanup` only works until 5 s after a shutdown.
-fn store(desk: Desk) { tasks.uncanceled(forever, () => io.save("desk.bytes", desk.save())) }
+pub fn save_desk(desk: Desk) {
+  tasks.uncanceled(forever, () => io.save("desk.bytes", desk.save()))
+}
 
 // A shutdown waits for the decision that is running, which has a minute in all. No other starts,
 // since the sleep notices a signal. A sleep of 0s can miss one, and so can `tasks.yield_now`.
@@ -63,61 +143,18 @@ fn decide_due(edit desk: Desk) {
     if tasks.uncanceled(1m, () => desk.decide_next()) is none { break }
   }
 }
-
-// A statement counts as given once this returns. `Console.print` would hide a write that failed.
-fn print_statement(statement: Statement) {
-  tasks.uncanceled(forever, () => io.write_stdout("{statement}\n"))
-}
-
-fn handle_appeals() {
-  rates = Map.of_pairs([(Class("truck"), Rate(150)), (Class("car"), Rate(49))])
-  bridge = Segment { id: "bridge", distance: 2.5, charged_as: "truck", rates }
-  segments = [bridge, Segment { ..bridge, id: "tunnel", distance: 1.5 }]
-  appeal = Appeal { id: "A-1", trip: "T-17", trip_charge: 600, segments, claimed: "car" }
-
-  var desk = open_desk(window: 1s)
-  _ = desk.file(appeal, check_images) catch refusal { Console.print("refused: {refusal}") }
-  store(desk)
-
-  loop {
-    desk.tell_drivers(print_statement)  // This has to come before clearing.
-    still_owed = desk.post_refunds(refund => Payments.post("pay.example", refund))
-    cleared = desk.clear_finished(ended_before: Clock.now() - 24h * 90)
-    if cleared > 0 { Log.line("cleared {cleared} old appeals") }
-    store(desk)  // Save what was printed and paid before the wait,
-
-    has_work = if still_owed > 0 { tasks.sleep(1m) is :woke } else { desk.wait_until_due() }
-    if not has_work { break }
-
-    decide_due(edit desk)
-    store(desk)  // and each decision before the driver is told or its money moves.
-  }
-}
-
-fn main() -> u8 {
-  match Env.args() {
-    [] => {}
-    [flag] if flag == "--new" => save_new_desk()
-    else => return io.report(2, "the only option is --new, which begins a new desk")
-  }
-
-  // A signal cancels the work. A shorter grace period could end the program before it has saved.
-  _ = sockets.until_signal([:term, :int], grace: forever, () => {
-    // A desk stores functions, so it lives inside this scope. Their providers go outside it.
-    with Payments = Bank {} { runs.keeping(() => handle_appeals()) }
-  })
-
-  0
-}
 ```
 
-Start it in one of two ways:
+Then build and start it:
 
 ```sh
-office --new  # The first time. This begins a new desk, and is an error if there's a save.
-office        # Every other time. This resumes the save, and is an error if that's missing.
+stet needs --fix
+stet build -o office
+./office --new
 ```
 
+`--new` begins a new desk, and is an error if there's a save. Without it, the program resumes the
+save, and it's an error if that's missing.
 Either error names desk.bytes, and nothing is filed, decided, sent or written. Keep `--new` out of
 whatever restarts the program. The first start prints this:
 
@@ -143,8 +180,7 @@ pay.example: pay 253 cents for appeal A-1
 | `clear_finished(ended_before)` | Clears each closed or paid appeal whose window ended before that moment, and returns how many. |
 | `save()`, `Desk.resume(…)` | Carry the appeals, refunds and statements over a restart, and which statements have been given. A damaged save fails with `Unreadable`. |
 
-Rates are cents per kilometre, to two places, and distances are kilometres, to three. demo/main.stet
-handles three overlapping appeals for one trip. NOTES.md has the rules.
+NOTES.md has the rules.
 
 ### Verdicts, findings and statements
 
@@ -172,7 +208,7 @@ Reviewers find things during the window, so a decision has to read your table wh
 in findings.stet. Each decision then sees all that was recorded before it runs, even across a
 restart, and memory grows only in step with the number of appeals.
 
-```stet
+```stet file=src/findings.stet
 // What reviewers have found so far. It's behind a port, so no decision has a copy of it.
 
 import tolls/appeals { Appeal, AppealId, Class, Findings, SegmentId, Verdict }
@@ -216,15 +252,23 @@ pub fn load() -> Table {
 }
 ```
 
-Create an empty findings.jsonl once, and add `may edit findings.jsonl` to your limits. Then add the
-first of these lines to the back office, and put the others in place of its `check_images` and its
-`with`. Reviewers call `findings.record` from any task inside that `with`. What another program adds
-to the file isn't seen until a restart.
+Create an empty findings.jsonl once, make these edits to src/main.stet, and build it as before.
+Reviewers call `findings.record` from any task inside that `with`. What another program adds to the
+file isn't seen until a restart.
 
-```stet
-import ./findings { Reviews }
-fn check_images(appeal: Appeal) -> Verdict { findings.look_up(appeal) }
-with Payments = Bank {}, Reviews = findings.load() { runs.keeping(() => handle_appeals()) }
+```diff
++import ./findings { Reviews }
+ import ./office
+
+-pub fn check_images(_appeal: Appeal) -> Verdict {
+-  var found = appeals.Findings()
+-  found["bridge"] = "car"
+-  :findings(found)
+-}
++pub fn check_images(appeal: Appeal) -> Verdict { findings.look_up(appeal) }
+
+-  office.start(() => with Payments = Bank {} {
++  office.start(() => with Payments = Bank {}, Reviews = findings.load() {
 ```
 
 **Don't hand the table itself to a decision.** A stored decision copies what it's given when it's
@@ -367,13 +411,13 @@ cleared appeals too, except where they say otherwise.
 - How a statement is printed.
 - How much clearing shrinks a save.
 - That the table of findings above gives a decision all that was recorded, in memory that goes by
-  the number of appeals. demo/findings.stet is that code, and test/findings.sh checks that it is.
+  the number of appeals. demo/findings.stet is that code, and test/readme.sh checks that it is.
 - That the back office above begins a desk only when it's asked to, and never over a save.
 - That the back office above prints each statement after saving its decision and before clearing its
   appeal, wherever it crashes, and that a shutdown repeats none. test/telling.sh tries each step.
-- That a back office like the one above refunds a segment once, through crashes and lost payments,
-  and that a shutdown neither spoils a decision nor has it run twice. test/readme.sh builds the
-  program above, and sends it real signals.
+- That the back office above refunds a segment once, through crashes and lost payments,
+  and that a shutdown neither spoils a decision nor has it run twice. test/running.sh sends it
+  real signals.
 
 The tests also compare a desk with a plain model, run 200,000 appeals, clear 100,000, and time
 backlogs of ten shapes, with verdicts and with findings.

@@ -1,17 +1,7 @@
 #!/usr/bin/env bash
-# Adds README.md's table of findings to its back office, in the way that it says to.
+# Runs the demo's back office with its table of findings.
 . test/support/office.sh
-
-# tests/findings.tests tries demo/findings.stet, so that has to be the code that's shown.
-shown stet 2 | sed 's|^import tolls/appeals|import appeals|' > ../findings.stet
-diff ../findings.stet "$project/demo/findings.stet"
-
-{ read -r import; read -r decision; read -r providers; } < <(shown stet 3)
-shown stet 1 | sed \
-  -e "/^import tasks/a $import" \
-  -e "/^fn check_images/,/^}/c $decision" \
-  -e "s/with Payments.*/$providers/" \
-  | build
+export HAS_TABLE=1
 
 cars_on_bridge() { seq "$1" | sed 's/.*/{"appeal":"A-&","segment":"bridge","class":"car"}/'; }
 
@@ -25,6 +15,19 @@ run
 logged 1 "^pay"
 logged 1 "pay 253 cents for appeal A-1"
 logged 1 "bridge: not checked"
+
+# The last line for a segment counts, and one that can't be read is skipped.
+found() { echo "{\"appeal\":\"A-1\",\"segment\":\"$1\",\"class\":\"$2\"}"; }
+begin
+{ found bridge truck; echo junk; found bridge car; found tunnel car; found tunnel truck; } \
+  > findings.jsonl
+run APPEALS=1
+logged 1 skipping
+logged 1 "skipping line 2 of findings.jsonl"
+logged 1 "bridge: misread, found to be car, 253 cents"
+logged 1 "tunnel: charged correctly"
+logged 1 "^pay"
+logged 1 "pay 253 cents for appeal A-1"
 
 begin
 cars_on_bridge 10000 > findings.jsonl

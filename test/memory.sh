@@ -1,7 +1,6 @@
 #!/usr/bin/env bash
-# Runs README.md's back office under real limits on its memory.
+# Runs the demo's back office under real limits on its memory.
 . test/support/office.sh
-shown stet 1 | build
 
 # How many different appeals have a line like this.
 appeals_with() { grep "$1" "$log" | sort -u | wc -l; }

@@ -1,54 +1,52 @@
 #!/usr/bin/env bash
-# Runs README.md's back office, and stops it with real signals.
-. test/support/office.sh
-shown stet 1 | build
+# Follows README.md from an empty folder to its output, and checks that its code is the demo's.
+set -eu
+. test/support/readme.sh
 
-# Starts it with the settings, sends the signal once the condition holds, and waits for it to end.
-stop() {
-  timeout --foreground -s KILL 60 env "${@:3}" ../office $ask >> "$log" 2>&1 &
-  ask=
-  for _ in $(seq 600); do eval "$2" && break; sleep 0.1; done
-  kill -"$1" $!
-  wait $! || fail "after SIG$1 it ended with $?"
+work=$(mktemp -d)
+trap 'rm -rf "$work"' EXIT
+mkdir "$work/office"
+cd "$work/office"
+fail() { echo "$1"; cat ../log; exit 1; }
+
+# The other tests run the files in demo/, where the package has no scope in its name.
+save_shown() {
+  shown "stet file=src/$1" > "src/$1"
+  sed 's|^import tolls/appeals|import appeals|' "src/$1" | diff - "$project/demo/$1" \
+    || fail "README.md doesn't show demo/$1"
 }
 
-each_is_paid_once() {
-  for id in A-1 A-2; do
-    logged 1 "checking.*$id"
-    logged 1 "Statement for appeal $id"
-    logged 1 "pay 253 cents for appeal $id"
-  done
+# The last of these commands starts the program.
+build_and_start() {
+  shown sh 2 | sed '$d' | bash -e >> ../log 2>&1 || fail "it wasn't built"
+  shown sh 2 | tail -n 1 | bash > ../output 2>> ../log || fail "it ended with $?"
+  diff <(shown text) ../output || fail "README.md shows something else"
 }
 
-# It prints what README.md shows, apart from the second appeal.
-begin
-run
-sed -e '/checking/d' -e '/^Statement.*A-2/,/^Refund/d' -e '/A-2/d' "$log" \
-  | diff <(shown text 1) - || fail "README.md shows something else"
+commands=$(shown sh 1)
+bash -c "${commands//PATH/\"$project\"}" > ../log 2>&1
+save_shown main.stet
+save_shown office.stet
+build_and_start
 
-# It clears them after 90 days, and then refuses them when they're filed again.
-run DAYS_LATER=89
-logged 0 cleared
-for _ in 1 2; do run DAYS_LATER=90; done
-logged 1 "cleared 2 old appeals"
-each_is_paid_once
-
-# The first outlasts the 5 s that a cleanup has. The second never waits, so it can't see a signal.
-for check in "TERM WAITS=7" "INT COMPUTES=3"; do
-  begin
-  stop "${check% *}" 'grep -q checking "$log"' "${check#* }"
-  logged 0 "checking.*A-2"
-  run
-  each_is_paid_once
+# Now add the table of findings. Blank lines separate the edits to main.stet.
+save_shown findings.stet
+source=$(cat src/main.stet)
+edits=$(shown diff)$'\n\n'
+while [ -n "$edits" ]; do
+  edit=${edits%%$'\n\n'*}
+  edits=${edits#*$'\n\n'}
+  before=$(grep -v '^+' <<< "$edit" | cut -c 2-)
+  after=$(grep -v '^-' <<< "$edit" | cut -c 2-)
+  [[ $source == *"$before"* ]] || fail "main.stet doesn't have: $before"
+  source=${source/"$before"/"$after"}
 done
 
-begin
-stop TERM '[ -f desk.bytes ]' WINDOW=86400
-logged 0 checking
+echo "$source" > src/main.stet
+rm desk.bytes
+echo '{"appeal":"A-1","segment":"bridge","class":"car"}' > findings.jsonl
+build_and_start
 
-begin
-run PANICS=1
-run PANICS=1
-logged 1 "the image is damaged"
-logged 0 "pay .* A-1"
-logged 1 "pay 253 cents for appeal A-2"
+rm desk.bytes
+: > findings.jsonl
+./office --new | grep -q "bridge: not checked" || fail "it didn't use the table"

@@ -1,7 +1,6 @@
 #!/usr/bin/env bash
-# Starts README.md's back office with and without its save.
+# Starts the demo's back office with and without its save.
 . test/support/office.sh
-shown stet 1 | build
 export APPEALS=1
 
 contents() { ls -AR; cat desk.bytes 2> /dev/null | cksum; }
@@ -21,7 +20,7 @@ begins_a_desk() {
   : > "$log"
   ask=--new
   run
-  grep -v checking "$log" | diff <(shown text 1) - || fail "README.md shows something else"
+  grep -v checking "$log" | diff <(shown text) - || fail "README.md shows something else"
 }
 
 resumes() {
@@ -36,6 +35,17 @@ is_refused
 begins_a_desk
 is_refused --new
 resumes
+
+begin
+for ask in --old "--new --new"; do
+  : > "$log"
+  status=0
+  ../office $ask >> "$log" 2>&1 || status=$?
+  [ $status = 2 ] || fail "it ended with $status after $ask"
+  logged 1 "the only option is --new"
+  logged 1 ""
+  [ -z "$(ls -A)" ] || fail "it wrote something after $ask"
+done
 
 # The save is a link into a volume, which is emptied and then put back.
 begin

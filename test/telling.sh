@@ -1,7 +1,6 @@
 #!/usr/bin/env bash
-# Checks that README.md's back office prints each statement, whatever crashes.
+# Checks that the demo's back office prints each statement, whatever crashes.
 . test/support/office.sh
-shown stet 1 | build
 
 events() { grep -o "^Statement.*\|pay 253.*\|^cleared.*" "$log" | paste -sd ,; }
 happened() { [ "$(events)" = "$1" ] || fail "expected: $1"; }

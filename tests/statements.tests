@@ -1,8 +1,8 @@
 // Follows appeals for one trip from their decisions to their statements, as a back office would.
 
 import appeals {
-  Appeal, AppealId, Cents, Class, Desk, Kilometres, Rate, Ruling, Segment, SegmentId, Statement,
-  Verdict,
+  Appeal, AppealId, Cents, Class, Desk, Kilometres, Rate, Refund, Ruling, Segment, SegmentId,
+  Statement, Verdict,
 }
 import runs
 import sim
@@ -102,6 +102,33 @@ test "a segment that was charged correctly, or wasn't checked, can be appealed a
 
     restart(edit desk)
     expect desk.statement("A") == first and desk.statement("B") == second
+  })
+}
+
+test "three overlapping appeals for one trip get each segment refunded once" {
+  both = appeal("A-1", trip_charge: 1_283).segments[..2]
+  first = Appeal { ..appeal("A-1", trip_charge: 1_283), segments: both, claimed: "motorcycle" }
+  second = Appeal { ..first, id: "A-2", segments: both[..1], claimed: "car" }
+  runs.keeping(() => {
+    var desk = Desk.new(1s), sent = List<Refund>()
+    for filed in [first, second, Appeal { ..first, id: "A-3", claimed: "car" }] {
+      _ = desk.file(filed, seen => if seen.claimed == "car" { :upheld } else { :rejected })
+    }
+
+    while desk.wait_until_due() {
+      _ = desk.decide_next()
+      _ = desk.post_refunds(refund => {
+        sent.push(refund)
+        :posted
+      })
+    }
+
+    expect sent == [
+      Refund { appeal: "A-2", trip: "trip", segments: Set.of([SegmentId("bridge")]), cents: 253 },
+      Refund { appeal: "A-3", trip: "trip", segments: Set.of([SegmentId("plain")]), cents: 605 },
+    ]
+    expect desk.status("A-1") == :closed(:rejected)
+    for refund in sent { expect desk.status(refund.appeal) == :paid(refund) }
   })
 }
 

@@ -1,15 +1,10 @@
-// Runs README.md's back office through crashes, shutdowns, disk failures and lost payments.
+// Runs the back office through crashes, shutdowns, disk failures and lost payments.
 
-import appeals {
-  Appeal, AppealId, Class, Desk, Payments, Rate, Refund, Segment, Statement, TripId, Verdict,
-}
-import io
+import appeals { AppealId, Class, Rate, Refund, Segment, TripId, Verdict }
 import net
 import runs
 import sim
-import sockets
-import system { FakeDisk }
-import tasks
+import system { FakeDisk, FakeEnv }
 
 // Pays once for each appeal, as the port asks of its provider.
 shared type FakeBank { paid: Map<AppealId, Refund> = Map() }
@@ -49,6 +44,7 @@ FakeDrivers is Drivers {
 with Payments = FakeBank {},
   Drivers = FakeDrivers {},
   Images = FakeImages {},
+  Env = FakeEnv.new(),
   Signals = sockets.FakeSignals.new(),
   Fs, Disk, FileInfo, FileControl = FakeDisk.new()
 
@@ -65,56 +61,20 @@ fn bridge_appeal(id: AppealId) -> Appeal {
   Appeal { id, trip: "trip", trip_charge: 1_283, segments: [bridge], claimed: "car" }
 }
 
-fn save_new_desk() {
-  io.update("desk.bytes", saved => {
-    if saved is not none { fail io.error("desk.bytes", :exists) }
-    Desk.new(0s).save()
-  })
+fn open_desk() -> Desk { Desk.resume(io.read("desk.bytes"), 1s, check_images) }
+
+fn run_back_office(ids: [AppealId]) {
+  filed = ids.map(bridge_appeal)
+  _ = start(() => runs.keeping(() => handle_appeals(filed, check_images, Drivers.tell)))
 }
 
-fn open_desk() -> Desk {
-  saved = io.read("desk.bytes")
-  Desk.resume(saved, 1s, check_images) catch _ { panic("a save was refused") }
-}
-
-fn store(desk: Desk) {
-  tasks.uncanceled(forever, () => io.save("desk.bytes", desk.save()))
-}
-
-fn decide_due(edit desk: Desk) {
-  while tasks.sleep(1us) is :woke {
-    if tasks.uncanceled(1m, () => desk.decide_next()) is none { break }
-  }
-}
-
-// Returns the refunds that the desk counts as paid.
-fn handle_appeals(ids: [AppealId]) -> List<Refund> {
+// Runs it, and returns those appeals' refunds that it has saved as paid.
+fn run_and_find_paid(ids: [AppealId]) -> List<Refund> {
+  run_back_office(ids)
   runs.keeping(() => {
-    var desk = open_desk()
-    for id in ids {
-      _ = desk.file(bridge_appeal(id), check_images) catch :already_filed {}
-    }
-
-    store(desk)
-    loop {
-      desk.tell_drivers(Drivers.tell)
-      still_owed = desk.post_refunds(refund => Payments.post("pay.example", refund))
-      _ = desk.clear_finished(ended_before: Clock.now() - 24h * 90)
-      store(desk)
-
-      has_work = if still_owed > 0 { tasks.sleep(1m) is :woke } else { desk.wait_until_due() }
-      if not has_work { break }
-
-      decide_due(edit desk)
-      store(desk)
-    }
-
+    desk = open_desk()
     ids.filter_map(id => if desk.status(id) is some(:paid(refund)) { refund } else { none })
   })
-}
-
-fn run_back_office(ids: [AppealId]) -> List<Refund> {
-  sockets.until_signal([:term, :int], grace: forever, () => handle_appeals(ids)).0
 }
 
 fn drivers_told() -> List<AppealId> { Drivers.told.map(statement => statement.appeal) }
@@ -123,13 +83,13 @@ test "whatever crashes, a back office that saves before it posts refunds a segme
   simulate(() => sim.with_crashes(() => {
     // The disk may fail, and the next run carries on. Asking for a new desk again does no harm.
     save_new_desk() catch _ {}
-    _ = run_back_office(["1", "2"]) catch _ {}
+    run_back_office(["1", "2"]) catch io.Error(_) {}
   }))
 
   save_new_desk() catch io.Error { reason: :exists, .. } {}
 
   // The driver appeals again, in case both decisions were lost.
-  paid = run_back_office(["1", "2", "3"])
+  paid = run_and_find_paid(["1", "2", "3"])
   expect paid.map(refund => refund.cents) == [253] and Payments.paid.values() == paid
 
   // Each driver was told, and no crash changed what they had been told.
@@ -142,13 +102,13 @@ test "whatever crashes, a back office that saves before it posts refunds a segme
 
 test "whatever crashes while a paid appeal is cleared, it isn't decided or refunded again" {
   save_new_desk()
-  paid = run_back_office(["1"])
+  paid = run_and_find_paid(["1"])
   _ = tasks.sleep(24h * 91)
   simulate(() => sim.with_crashes(() => {
-    _ = run_back_office(["1", "2"]) catch _ {}
+    run_back_office(["1", "2"]) catch io.Error(_) {}
   }))
 
-  expect run_back_office(["1", "2", "3"]).is_empty()
+  expect run_and_find_paid(["1", "2", "3"]).is_empty()
   expect paid.size == 1 and Payments.paid.values() == paid
   expect Images.show_a_car.calls.count(call => call.args.id == "1") == 1
   runs.keeping(() => {
@@ -169,25 +129,25 @@ test "whatever crashes, each driver is told before their appeal is cleared" {
   save_appeals(ids)
   _ = tasks.sleep(24h * 91)  // So each is cleared as soon as it's finished.
   simulate(() => sim.with_crashes(() => {
-    _ = run_back_office([]) catch _ {}
+    run_back_office([]) catch io.Error(_) {}
   }))
 
   expect cleared_among(ids).all(id => drivers_told().has(id))
-  _ = run_back_office([])
+  run_back_office([])
   expect cleared_among(ids) == ids and Set.of(drivers_told()) == Set.of(ids)
 }
 
 test "a shutdown during a decision doesn't have it run again" {
   save_new_desk()
-  _ = tasks.limit_waits(1.5s, () => run_back_office(["1"])) catch _ {}
-  _ = run_back_office(["1"])
+  tasks.limit_waits(1.5s, () => run_back_office(["1"])) catch io.Error(_) {}
+  run_back_office(["1"])
   expect Images.show_a_car.calls.size == 1
 }
 
 test "a payment that fails is sent again" {
   save_new_desk()
   Payments.post.answer_next(:failed)
-  expect run_back_office(["1"]).map(refund => refund.cents) == [253]
+  expect run_and_find_paid(["1"]).map(refund => refund.cents) == [253]
 }
 
 type RunMs = Int where 0 <= it <= 5_000
@@ -201,10 +161,10 @@ test "without a crash, each decision runs once and each refund is confirmed once
   ids = [AppealId("1"), "2", "3"]
   for _ in 0..failures { Payments.post.answer_next(:failed) }
   for ms in shutdowns {
-    _ = tasks.limit_waits(1ms * ms, () => run_back_office(ids)) catch _ {}
+    tasks.limit_waits(1ms * ms, () => run_back_office(ids)) catch io.Error(_) {}
   }
 
-  expect run_back_office(ids).map(refund => refund.cents) == [253]
+  expect run_and_find_paid(ids).map(refund => refund.cents) == [253]
   expect Images.show_a_car.calls.map(call => call.args.id) == ids
   expect Payments.post.calls.count(call => call.result == :posted) == 1
   expect drivers_told() == ids
@@ -219,7 +179,7 @@ fn save_appeals(ids: [AppealId], window: appeals.Window = 0s) {
       _ = desk.file(appeal, check_images)
     }
 
-    store(desk)
+    save_desk(desk)
   })
 }
 
@@ -235,14 +195,14 @@ test "SIGTERM waits for the decision that is running, and starts no other" {
   save_appeals(ids)
   for id in ids { Images.times[id] = 20s }
 
-  start = Clock.now()
+  began = Clock.now()
   Signals.after(1s, :term)
-  _ = run_back_office(ids)
-  expect 20s <= Clock.now() - start < 21s
+  run_back_office(ids)
+  expect 20s <= Clock.now() - began < 21s
   expect saved_case("A").status is :owed(Refund { cents: 253, .. })
   expect saved_case("B").status is :waiting
 
-  expect run_back_office(ids).map(refund => refund.cents) == [253, 253]
+  expect run_and_find_paid(ids).map(refund => refund.cents) == [253, 253]
   expect Images.show_a_car.calls.map(call => call.args.id) == ids
   expect Payments.post.calls.count(call => call.result == :posted) == 2
 }
@@ -251,13 +211,13 @@ test "SIGTERM ends a back office at once if it's only waiting" {
   save_appeals(["A"], window: 24h)
   before = saved_case("A")
 
-  start = Clock.now()
+  began = Clock.now()
   Signals.after(1m, :term)
-  _ = run_back_office([])
-  expect Clock.now() - start < 1m + 1s
+  run_back_office([])
+  expect Clock.now() - began < 1m + 1s
   expect saved_case("A") == before and before.status is :waiting
 
-  expect run_back_office(["A"]).size == 1 and 0s <= Clock.now() - before.review_ends < 2s
+  expect run_and_find_paid(["A"]).size == 1 and 0s <= Clock.now() - before.review_ends < 2s
 }
 
 type CheckSeconds = Int where 0 <= it <= 90
@@ -271,12 +231,12 @@ fn run_until(stop: Stop, after: Duration) {
     :term => Signals.after(after, :term)
     :interrupt => Signals.after(after, :int)
     :cancel => {
-      _ = tasks.limit_waits(after, () => run_back_office([]))
+      tasks.limit_waits(after, () => run_back_office([]))
       return
     }
   }
 
-  _ = run_back_office([])
+  run_back_office([])
   Signals.timed.clear()  // It may have run out of work first.
 }
 
@@ -300,15 +260,15 @@ test "whenever shutdowns come, each decision gets its minute once, and nothing e
       decided += 1
     }
 
-    start = Clock.now()
+    began = Clock.now()
     run_until(stop, after)
-    expect busy_for <= Clock.now() - start <= busy_for + 1ms * (ids.size + 1)  // Its short sleeps.
+    expect busy_for <= Clock.now() - began <= busy_for + 1ms * (ids.size + 1)  // Its short sleeps.
     for at, id in ids {
       expect (saved_case(id).status is :waiting) == (at >= decided)
     }
   }
 
-  _ = run_back_office([])
+  run_back_office([])
   expect Images.show_a_car.calls.map(call => call.args.id) == ids and drivers_told() == ids
   for at, id in ids {
     status = saved_case(id).status
