@@ -1,25 +1,14 @@
 import runs
 import sim
-import ./core/samples { car_appeal, segment }
-
-port Images {
-  check(id: AppealId) within 5s -> Verdict
-}
-
-fn check_images(filed: Appeal) -> Verdict {
-  if Images.check(filed.id) is :ok(verdict) { verdict } else { :inconclusive }
-}
-
-fn Desk.file_trip(edit self, id: AppealId) -> Moment {
-  @file(car_appeal(id, [segment("a", 10)], trip: TripId(Text(id))), check_images)
-}
+import ./tests/helpers { FakeBank, Images, check_images, file_trip, owed, post, restart, uphold }
+import ./tests/samples { bridge_appeal, car_appeal, finds, own_trip, segment }
 
 test "a decision runs when its window ends, and never again" {
   Images.check.answer_next(:ok(:upheld))
   runs.keeping(() => {
     var desk = Desk.new(72h)
     filed_at = Clock.now()
-    expect desk.file_trip("1") == filed_at + 72h
+    expect file_trip(edit desk, "1") == filed_at + 72h
 
     _ = tasks.sleep(72h - 1ms)
     expect desk.decide_next() is none and desk.status("1") == :waiting
@@ -51,7 +40,7 @@ test "a refused appeal's decision never runs" {
   runs.keeping(() => {
     var desk = Desk.new(0s)
     _ = desk.file(car_appeal("1", [segment("a", 10)]), _ => :rejected)
-    expect desk.file_trip("1") fails :already_filed
+    expect file_trip(edit desk, "1") fails :already_filed
     expect desk.file(car_appeal("2", []), check_images) fails :no_segments
     expect desk.decide_next() == "1" and desk.decide_next() is none
     expect Images.check never called
@@ -76,7 +65,7 @@ test "an appeal filed while the clock was far ahead holds up no other"
   runs.keeping(() => {
     var desk = Desk.new(1h)
     Clock.jump_after(0s, 24h * 36_500)
-    _ = desk.file_trip("1")
+    _ = file_trip(edit desk, "1")
     Clock.jump_after(0s, -24h * 36_500)
     _ = desk.file(car_appeal("2", [segment("a", 10)]), _ => :rejected)
 
@@ -102,7 +91,7 @@ test "a shared segment goes to the appeal whose window ended first" {
 test "a canceled task leaves the appeals waiting" {
   runs.keeping(() => {
     var desk = Desk.new(0s)
-    _ = desk.file_trip("1")
+    _ = file_trip(edit desk, "1")
     _ = tasks.limit_waits(1s, () => {
       _ = tasks.sleep(2s)
       expect not desk.wait_until_due() and desk.decide_next() is none
@@ -141,32 +130,22 @@ test "a decision that is isolated can panic without holding up the others" {
     })
 
     expect desk.decide_next() == "1" and desk.status("1") == :closed(:inconclusive)
-    desk.uphold("2")
+    uphold(edit desk, ["2"])
   })
-}
-
-// It's worth 253 cents, on a trip of its own unless one is given.
-fn toll_appeal(id: AppealId, trip: TripId? = none) -> Appeal {
-  bridge = segment("bridge", 2.5, truck: 150, car: 49)
-  car_appeal(id, [bridge], trip: trip else TripId(Text(id)), trip_charge: 375)
-}
-
-fn Desk.owes(self, id: AppealId) -> Cents? {
-  if @status(id) is some(:owed(refund)) { refund.cents } else { none }
 }
 
 test "a decision that panics closes its own appeal for good, and holds up no other" {
   sim.allow_panics(1)
   runs.keeping(() => {
     var desk = Desk.new(0s)
-    _ = desk.file(toll_appeal("A"), _ => check_and_panic())
-    _ = desk.file(toll_appeal("B"), _ => :upheld)
+    _ = desk.file(own_trip(bridge_appeal("A")), _ => check_and_panic())
+    _ = desk.file(own_trip(bridge_appeal("B")), _ => :upheld)
     expect desk.decide_next() == "A" and desk.decide_next() == "B" and desk.decide_next() is none
-    expect desk.status("A") == :closed(:inconclusive) and desk.owes("B") == 253
+    expect desk.status("A") == :closed(:inconclusive) and owed(desk, "B") == 253
 
-    desk = Desk.resume(desk.save(), 0s, check_images)
+    restart(edit desk, check_images)
     expect desk.decide_next() is none and Images.check never called
-    expect desk.status("A") == :closed(:inconclusive) and desk.owes("B") == 253
+    expect desk.status("A") == :closed(:inconclusive) and owed(desk, "B") == 253
   })
 }
 
@@ -176,79 +155,61 @@ test "a resumed desk's decision serves the other appeals after a panic, which us
   runs.keeping(() => {
     var desk = Desk.new(0s)
     ids = [AppealId("A"), "B", "C"]
-    for id in ids { _ = desk.file(toll_appeal(id), _ => :rejected) }
-    desk = Desk.resume(desk.save(), 0s, filed => {
+    for id in ids { _ = desk.file(own_trip(bridge_appeal(id)), _ => :rejected) }
+    restart(edit desk, filed => {
       verdict = check_images(filed)
       if filed.id == "B" { check_and_panic() } else { verdict }
     })
 
     for id in ids { expect desk.decide_next() == id }
     expect desk.decide_next() is none and Images.check.calls.size == 3
-    expect desk.owes("A") == 253 and desk.owes("C") == 253
+    expect owed(desk, "A") == 253 and owed(desk, "C") == 253
     expect desk.status("B") == :closed(:inconclusive)
 
-    _ = desk.file(toll_appeal("D", trip: "B"), _ => :upheld)
-    expect desk.decide_next() == "D" and desk.owes("D") == 253
+    _ = desk.file(Appeal { ..bridge_appeal("D"), trip: "B" }, _ => :upheld)
+    expect desk.decide_next() == "D" and owed(desk, "D") == 253
   })
 }
 
 test "a decision may take hours, even after a cancel if it shields itself" {
   runs.keeping(() => {
     var desk = Desk.new(0s)
-    _ = desk.file(toll_appeal("plain"), _ => check_slowly(2h))
-    _ = desk.file(toll_appeal("shielded"), _ => tasks.uncanceled(3h, () => check_slowly(2h)))
-    expect desk.decide_next() == "plain" and desk.owes("plain") == 253
+    _ = desk.file(own_trip(bridge_appeal("plain")), _ => check_slowly(2h))
+    _ = desk.file(
+      own_trip(bridge_appeal("shielded")),
+      _ => tasks.uncanceled(3h, () => check_slowly(2h)),
+    )
+    expect desk.decide_next() == "plain" and owed(desk, "plain") == 253
     expect tasks.limit_waits(1s, () => desk.decide_next()) == "shielded"
-    expect desk.owes("shielded") == 253
+    expect owed(desk, "shielded") == 253
 
-    _ = desk.file(toll_appeal("cleanup"), _ => as_cleanup(() => check_slowly(5s)))
+    _ = desk.file(own_trip(bridge_appeal("cleanup")), _ => as_cleanup(() => check_slowly(5s)))
     expect tasks.limit_waits(1s, () => desk.decide_next()) == "cleanup"
-    expect desk.owes("cleanup") == 253
+    expect owed(desk, "cleanup") == 253
   })
 }
 
 test "a wait that runs out of time doesn't say that a window has ended" {
   runs.keeping(() => {
     var desk = Desk.new(1h)
-    due = desk.file_trip("1")
+    due = file_trip(edit desk, "1")
     _ = tasks.limit_waits(1s, () => { expect not desk.wait_until_due() })
     expect desk.next_due() == due and desk.decide_next() is none
   })
 }
 
-// Pays once for each appeal, as the port asks of its provider.
-shared type FakeBank { paid: Map<AppealId, Cents> = Map() }
-
-FakeBank is Payments {
-  fn post(edit self, _host: net.Host, refund: Refund) -> Payments.post {
-    if sim.should_fail("post") { return :failed }
-    if not @paid.has(refund.appeal) { @paid[refund.appeal] = refund.cents }
-    :posted
-  }
-}
-
 with Payments = FakeBank {}
-
-fn Desk.post(edit self) -> Size {
-  @post_refunds(refund => Payments.post("pay.example", refund))
-}
-
-// Files and upholds an appeal for 200 cents, on a trip of its own.
-fn Desk.uphold(edit self, id: AppealId) {
-  _ = @file(car_appeal(id, [segment("a", 10)], trip: TripId(Text(id))), _ => :upheld)
-  expect @decide_next() == id
-}
 
 test "a refund is posted once, and an appeal that is closed or waiting posts nothing" {
   runs.keeping(() => {
     var desk = Desk.new(0s)
-    desk.uphold("1")
+    uphold(edit desk, ["1"])
     _ = desk.file(car_appeal("2", [segment("a", 10)]), _ => :rejected)
     expect desk.decide_next() == "2"
-    _ = desk.file_trip("3")
+    _ = file_trip(edit desk, "3")
 
-    expect desk.post() == 0 and desk.post() == 0
-    expect Payments.post.calls.size == 1 and Payments.paid.get("1") == 200
+    expect post(edit desk) == 0 and post(edit desk) == 0
+    expect Payments.post.calls.size == 1 and Payments.paid.get("1")?.cents == 200
     expect desk.status("1") is some(:paid(Refund { cents: 200, .. }))
   })
 }
@@ -257,12 +218,11 @@ test "a refund that isn't confirmed stays owed, and holds up no other" {
   Payments.post.answer_next(each(:failed, :timed_out, :canceled, :malformed, :cut_short(:posted)))
   runs.keeping(() => {
     var desk = Desk.new(0s)
-    desk.uphold("1")
-    desk.uphold("2")
-    expect desk.post() == 1
+    uphold(edit desk, ["1", "2"])
+    expect post(edit desk) == 1
     expect desk.status("1") is some(:owed(_)) and desk.status("2") is some(:paid(_))
 
-    expect desk.post() == 0 and Payments.post.calls.size == 3
+    expect post(edit desk) == 0 and Payments.post.calls.size == 3
     expect Payments.post.calls[2].args.refund == Payments.post.calls[0].args.refund
   })
 }
@@ -270,8 +230,7 @@ test "a refund that isn't confirmed stays owed, and holds up no other" {
 test "a send that runs out of its own time holds up no other" {
   runs.keeping(() => {
     var desk = Desk.new(0s)
-    desk.uphold("slow")
-    desk.uphold("quick")
+    uphold(edit desk, ["slow", "quick"])
     still_owed = desk.post_refunds(refund => tasks.limit_waits(5s, () => {
       // Looking up this driver's account uses up the time, so the post is canceled.
       if refund.appeal == "slow" { _ = tasks.sleep(1m) }
@@ -285,17 +244,9 @@ test "a send that runs out of its own time holds up no other" {
 test "a canceled task stops posting" {
   runs.keeping(() => {
     var desk = Desk.new(0s)
-    desk.uphold("1")
-    desk.uphold("2")
-    expect tasks.limit_waits(0s, () => desk.post()) == 2 and Payments.post never called
+    uphold(edit desk, ["1", "2"])
+    expect tasks.limit_waits(0s, () => post(edit desk)) == 2 and Payments.post never called
   })
-}
-
-fn Desk.uphold_tolls(edit self, ids: [AppealId]) {
-  for id in ids {
-    _ = @file(toll_appeal(id), _ => :upheld)
-    expect @decide_next() == id
-  }
 }
 
 // Posts under a deadline, and returns the refunds that were sent and how many are still owed.
@@ -318,23 +269,23 @@ fn Desk.post_in_time(
 test "a refund that always hangs doesn't keep the others unpaid" {
   runs.keeping(() => {
     var desk = Desk.new(0s)
-    desk.uphold_tolls(["A", "B", "C"])
+    uphold(edit desk, ["A", "B", "C"])
     expect desk.post_in_time(hangs: "A") == (["A"], 3)
     expect desk.post_in_time(hangs: "A") == (["B", "C", "A"], 1)
     expect desk.status("B") is some(:paid(_)) and desk.status("C") is some(:paid(_))
-    expect desk.owes("A") == 253
+    expect owed(desk, "A") == 200
   })
 }
 
 test "a refund that wasn't reached keeps its place, until a restart goes by the order of filing" {
   runs.keeping(() => {
     var desk = Desk.new(0s)
-    desk.uphold_tolls(["A", "B", "C"])
+    uphold(edit desk, ["A", "B", "C"])
     expect desk.post_in_time(fails_at_once: "A", hangs: "B") == (["A", "B"], 3)
-    desk.uphold_tolls(["D"])
+    uphold(edit desk, ["D"])
 
     if each(false, true) {
-      desk = Desk.resume(desk.save(), 0s, check_images)
+      restart(edit desk, check_images)
       expect desk.post_in_time() == (["A", "B", "C", "D"], 0)
     } else {
       expect desk.post_in_time() == (["C", "A", "B", "D"], 0)
@@ -346,17 +297,18 @@ test "whatever happens to the payments, each refund is paid in the end" {
   runs.keeping(() => {
     var desk = Desk.new(0s)
     ids = [AppealId("1"), "2", "3"]
-    for id in ids { desk.uphold(id) }
+    uphold(edit desk, ids)
 
     simulate(() => {
-      for _ in 0..2 { _ = desk.post() }
+      for _ in 0..2 { _ = post(edit desk) }
     })
 
     for id in ids {
       if desk.status(id) is some(:paid(_)) { expect Payments.paid.has(id) }
     }
 
-    expect desk.post() == 0 and Payments.paid.values() == [200, 200, 200]
+    expect post(edit desk) == 0
+      and Payments.paid.map((_, refund) => refund.cents) == [200, 200, 200]
   })
 }
 
@@ -368,7 +320,7 @@ test "a resumed desk carries on where the saved one was" {
       _ = desk.file(car_appeal(id, [segment(SegmentId(Text(id)), 10)]), _ => :upheld)
     }
 
-    expect desk.wait_until_due() and desk.decide_next() == "paid" and desk.post() == 0
+    expect desk.wait_until_due() and desk.decide_next() == "paid" and post(edit desk) == 0
     expect desk.decide_next() == "owed"
 
     segments = [segment("paid", 10), segment("owed", 10), segment("new", 1)]
@@ -378,9 +330,9 @@ test "a resumed desk carries on where the saved one was" {
 
   runs.keeping(() => {
     var desk = Desk.resume(saved, 0s, check_images)
-    expect desk.file_trip("paid") fails :already_filed
+    expect file_trip(edit desk, "paid") fails :already_filed
     expect desk.decide_next() is none and desk.next_due() == Clock.now() + 1h
-    expect desk.wait_until_due() and desk.decide_next() == "waiting" and desk.post() == 0
+    expect desk.wait_until_due() and desk.decide_next() == "waiting" and post(edit desk) == 0
   })
 
   expect Payments.post.calls.map(call => call.args.refund.cents) == [200, 200, 20]
@@ -389,8 +341,8 @@ test "a resumed desk carries on where the saved one was" {
 test "after a restart, the saved appeals share one decision, and a new appeal has its own" {
   runs.keeping(() => {
     var desk = Desk.new(0s)
-    for id in [AppealId("1"), "2"] { _ = desk.file_trip(id) }
-    desk = Desk.resume(desk.save(), 0s, _ => :rejected)
+    for id in [AppealId("1"), "2"] { _ = file_trip(edit desk, id) }
+    restart(edit desk, _ => :rejected)
     _ = desk.file(car_appeal("3", [segment("a", 10)]), _ => :upheld)
 
     while desk.decide_next() is not none {}
@@ -409,7 +361,7 @@ test "resuming doesn't copy what the decision captures for each waiting appeal" 
     }
 
     verdicts = Map.of(ids, id => (id, Verdict.upheld))
-    desk = Desk.resume(desk.save(), 0s, filed => verdicts.get(filed.id) else :inconclusive)
+    restart(edit desk, filed => verdicts.get(filed.id) else :inconclusive)
     desk.decide_next() == "0" and desk.status("0") is some(:owed(_))
   }))
 
@@ -419,7 +371,7 @@ test "resuming doesn't copy what the decision captures for each waiting appeal" 
 test "saved bytes that are cut short are refused" {
   runs.keeping(() => {
     var desk = Desk.new(0s)
-    desk.uphold("1")
+    uphold(edit desk, ["1"])
     saved = desk.save()
     for size in 0..saved.size {
       expect Desk.resume(saved[..size], 0s, check_images) fails Unreadable {}
@@ -459,11 +411,6 @@ test "saved cases that break a rule are refused" {
 
 test "refunds that were granted out of the order of filing can be resumed" {
   expect resumes([paid_case("1", "a", 600, trip_charge: 1000), paid_case("2", "b", 400)])
-}
-
-// Its segment is worth 253 cents.
-fn bridge_appeal(id: AppealId) -> Appeal {
-  car_appeal(id, [segment("bridge", 2.5, truck: 150, car: 49)], trip_charge: 1_283)
 }
 
 fn with_bit_changed(saved: [u8], bit: Int) -> List<u8> {
@@ -538,7 +485,7 @@ test "an empty desk, and a window that never ends, survive a restart" {
   runs.keeping(() => {
     forever = Duration.from_ms(Int.max_value())
     var desk = Desk.resume(Desk.new(0s).save(), forever, check_images)
-    due = desk.file_trip("1")
+    due = file_trip(edit desk, "1")
 
     desk = Desk.resume(desk.save(), 0s, check_images)
     expect desk.next_due() == due and desk.decide_next() is none
@@ -548,9 +495,9 @@ test "an empty desk, and a window that never ends, survive a restart" {
 // A desk with an appeal in each state.
 fn busy_desk() -> Desk {
   var desk = Desk.new(0s)
-  desk.uphold("paid")
-  expect desk.post() == 0
-  desk.uphold("owed")
+  uphold(edit desk, ["paid"])
+  expect post(edit desk) == 0
+  uphold(edit desk, ["owed"])
   _ = desk.file(car_appeal("closed", [segment("a", 10)]), _ => :rejected)
   expect desk.decide_next() == "closed"
   _ = desk.file(bridge_appeal("waiting"), check_images)
@@ -580,7 +527,7 @@ test "what each release saved can still be resumed" {
     var desk = Desk.resume(saved, 0s, _ => :upheld)
     expect desk.save() == with_telling
     expect desk.status("paid") is some(:paid(_)) and desk.status("closed") == :closed(:rejected)
-    expect desk.wait_until_due() and desk.decide_next() == "waiting" and desk.post() == 0
+    expect desk.wait_until_due() and desk.decide_next() == "waiting" and post(edit desk) == 0
     expect Payments.post.calls.map(call => call.args.refund.cents) == [200, 253]
 
     // Those that were already decided count as told, even the one that was still owed.
@@ -660,8 +607,6 @@ test "a saved appeal is closed only for the reason that its review gives" {
   expect resumes_after_bridge(reviewed(closed(:nothing_to_refund, trip_charge: 2_000), :upheld))
   expect not resumes_after_bridge(reviewed(closed(:nothing_to_refund, trip_charge: 2_001), :upheld))
 }
-
-fn finds(findings: [(SegmentId, Class)]) -> Verdict { :findings(Map.of_pairs(copy findings)) }
 
 // The plain is worth 400 cents as a car, and 200 as a van.
 fn plain_with_van_rate(cents: Cents) -> Case {

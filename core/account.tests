@@ -1,4 +1,4 @@
-import ./samples { car_appeal, segment }
+import ../tests/samples { car_appeal, segment }
 
 fn Account.uphold(edit self, appeal: Appeal) -> Refund? {
   @grant(appeal, Review { verdict: :upheld, already_refunded: @already_refunded(appeal) })

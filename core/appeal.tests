@@ -1,4 +1,4 @@
-import ./samples { car_appeal, segment }
+import ../tests/samples { car_appeal, segment }
 
 test "an appeal that can't be priced is refused, with the reason" {
   plain = segment("a", 10)

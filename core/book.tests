@@ -1,4 +1,4 @@
-import ./samples { car_appeal, segment }
+import ../tests/samples { car_appeal, segment }
 
 fn noon() -> Moment { Moment.epoch() + 12h }
 

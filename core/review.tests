@@ -1,5 +1,5 @@
 import ./pricing { Kilometres }
-import ./samples { car_appeal, segment }
+import ../tests/samples { car_appeal, segment }
 
 fn upheld_cents(segments: [Segment], limit: Cents) -> Cents {
   Review { verdict: :upheld }.refund_cents(car_appeal("1", segments), limit)

@@ -1,21 +1,11 @@
 // Runs the back office through crashes, shutdowns, disk failures and lost payments.
 
-import appeals { AppealId, Class, Rate, Refund, Segment, TripId, Verdict }
-import net
+import appeals { AppealId, Refund, Verdict }
 import runs
 import sim
 import system { FakeDisk, FakeEnv }
-
-// Pays once for each appeal, as the port asks of its provider.
-shared type FakeBank { paid: Map<AppealId, Refund> = Map() }
-
-FakeBank is Payments {
-  fn post(edit self, _host: net.Host, refund: Refund) -> Payments.post {
-    if sim.should_fail("post") { return :failed }
-    expect @paid.get_or_insert(refund.appeal, refund) == refund
-    :posted
-  }
-}
+import ../tests/helpers { FakeBank }
+import ../tests/samples { bridge_appeal, own_trip }
 
 port Images {
   show_a_car(id: AppealId) -> Bool
@@ -54,15 +44,9 @@ fn check_images(appeal: Appeal) -> Verdict {
   if is_car { :upheld } else { :rejected }
 }
 
-// Every appeal is for the same segment, which is worth 253 cents.
-fn bridge_appeal(id: AppealId) -> Appeal {
-  rates = Map.of_pairs([(Class("truck"), Rate(150)), (Class("car"), Rate(49))])
-  bridge = Segment { id: "bridge", distance: 2.5, charged_as: "truck", rates }
-  Appeal { id, trip: "trip", trip_charge: 1_283, segments: [bridge], claimed: "car" }
-}
-
 fn open_desk() -> Desk { Desk.resume(io.read("desk.bytes"), 1s, check_images) }
 
+// Each appeal that it files is for the same segment of the same trip.
 fn run_back_office(ids: [AppealId]) {
   filed = ids.map(bridge_appeal)
   _ = start(() => runs.keeping(() => handle_appeals(filed, check_images, Drivers.tell)))
@@ -174,11 +158,7 @@ test "without a crash, each decision runs once and each refund is confirmed once
 fn save_appeals(ids: [AppealId], window: appeals.Window = 0s) {
   runs.keeping(() => {
     var desk = Desk.new(window)
-    for id in ids {
-      appeal = Appeal { ..bridge_appeal(id), trip: TripId(Text(id)), trip_charge: 375 }
-      _ = desk.file(appeal, check_images)
-    }
-
+    for id in ids { _ = desk.file(own_trip(bridge_appeal(id)), check_images) }
     save_desk(desk)
   })
 }

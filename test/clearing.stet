@@ -1,31 +1,16 @@
 // Clears 100,000 paid appeals, and checks how long that takes and how much smaller the save is.
 
-import appeals { Appeal, AppealId, Class, Desk, Kilometres, Rate, Segment, SegmentId, TripId }
+import appeals { Appeal, AppealId, Desk, TripId }
 import runs
+import ../tests/samples { three_roads }
 
 const appeal_count = 100_000
-
-fn road(id: SegmentId, distance: Kilometres, rates: [Rate]) -> Segment {
-  classes = [Class("coach"), "truck", "van", "car", "motorcycle"]
-  priced = List.filled_by(rates.size, at => (classes[at], rates[at]))
-  Segment { id, distance, charged_as: "truck", rates: Map.of_pairs(priced) }
-}
-
-// It's worth 1,158 cents.
-fn appeal(id: Str, trip: Str) -> Appeal {
-  segments = [
-    road("bridge", 2.5, [200, 150, 85, 49, 30]),
-    road("plain", 30.25, [40, 30, 16, 10, 6.5]),
-    road("tunnel", 1.5, [401, 300, 175, 100]),
-  ]
-
-  Appeal { id: AppealId(id), trip: TripId(trip), trip_charge: 1_733, segments, claimed: "car" }
-}
 
 // Upholds an appeal for each trip, and returns the cents that were paid.
 fn refund_trips(edit desk: Desk, id_prefix: Str) -> Int {
   for number in 1..=appeal_count {
-    _ = desk.file(appeal("{id_prefix}-{number}", "T-{number}"), _ => :upheld)
+    appeal = Appeal { ..three_roads(AppealId("{id_prefix}-{number}")), trip: TripId("T-{number}") }
+    _ = desk.file(appeal, _ => :upheld)
   }
 
   while desk.wait_until_due() { _ = desk.decide_next() }

@@ -1,8 +1,9 @@
 // Checks that a backlog's time goes by its size, however it's split into trips and appeals.
 
-import appeals { Appeal, AppealId, Class, Desk, Rate, Segment, SegmentId, TripId, Verdict }
+import appeals { Appeal, AppealId, Desk, SegmentId, TripId }
 import runs
 import tasks
+import ../tests/samples { car_appeal, find_cars, segment }
 
 data Shape { trips: Size, appeals_per_trip: Size, segments_per_appeal: Size, has_findings: Bool }
 
@@ -13,17 +14,9 @@ const cpu_limit = 30s
 
 // Each segment is worth 200 cents, and no other appeal names it.
 fn appeal(trip: Int, number: Int, shape: Shape) -> Appeal {
-  rates = Map.of_pairs([(Class("truck"), Rate(30)), (Class("car"), Rate(10))])
-  segments = List.filled_by(shape.segments_per_appeal, at => {
-    Segment { id: SegmentId("{number}/{at}"), distance: 10, charged_as: "truck", rates }
-  })
-
-  id = AppealId("{trip}/{number}")
-  Appeal { id, trip: TripId("{trip}"), trip_charge: 300 * segment_count, segments, claimed: "car" }
-}
-
-fn find_cars(filed: Appeal) -> Verdict {
-  :findings(Map.of(filed.segments, segment => (segment.id, Class("car"))))
+  segments =
+    List.filled_by(shape.segments_per_appeal, at => segment(SegmentId("{number}/{at}"), 10))
+  car_appeal(AppealId("{trip}/{number}"), segments, TripId("{trip}"), 300 * segment_count)
 }
 
 // Returns the cents that were paid, and what the statements say was refunded.

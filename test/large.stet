@@ -1,21 +1,13 @@
 // Takes a large backlog, and one very long trip, from filing through a restart to payment.
 
-import appeals { Appeal, AppealId, Class, Desk, Rate, Segment, SegmentId, TripId, Verdict }
+import appeals { Appeal, AppealId, Desk, SegmentId, TripId }
 import runs
+import ../tests/samples { car_appeal, find_cars, segment }
 
 // Each segment is worth 200 cents.
 fn appeal(id: Str, trip: Str, segment_count: Size) -> Appeal {
-  rates = Map.of_pairs([(Class("truck"), Rate(30)), (Class("car"), Rate(10))])
-  segments = List.filled_by(segment_count, at => {
-    Segment { id: SegmentId("{at}"), distance: 10, charged_as: "truck", rates }
-  })
-
-  trip_charge = 300 * segment_count
-  Appeal { id: AppealId(id), trip: TripId(trip), trip_charge, segments, claimed: "car" }
-}
-
-fn find_cars(filed: Appeal) -> Verdict {
-  :findings(Map.of(filed.segments, segment => (segment.id, Class("car"))))
+  segments = List.filled_by(segment_count, at => segment(SegmentId("{at}"), 10))
+  car_appeal(AppealId(id), segments, TripId(trip), trip_charge: 300 * segment_count)
 }
 
 fn refund_backlog(trip_count: Size, long_trip_segments: Size) -> Int {

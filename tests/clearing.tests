@@ -1,11 +1,12 @@
 // Clears old appeals from a desk, as a back office would.
 
-import appeals { Appeal, AppealId, Cents, Desk, TripId, Verdict }
+import appeals { AppealId, Desk, Verdict }
 import clock
 import runs
 import sim
 import tasks
-import ./three_roads { appeal, finds, finds_all }
+import ./helpers { owed, restart }
+import ./samples { finds, finds_all, own_trip, three_roads }
 
 // Each test starts at 9:00 on this day.
 with Clock = clock.FakeClock.new()
@@ -18,10 +19,8 @@ fn wait_until(moment: Moment) {
   expect clock.sleep_until(moment) is :woke and Clock.now() == moment
 }
 
-fn own_trip(id: AppealId) -> Appeal { Appeal { ..appeal(id), trip: TripId(Text(id)) } }
-
 fn file(edit desk: Desk, id: AppealId, verdict: Verdict = :upheld) {
-  _ = desk.file(own_trip(id), _ => verdict)
+  _ = desk.file(own_trip(three_roads(id)), _ => verdict)
 }
 
 fn decide_at(edit desk: Desk, moment: Moment) {
@@ -40,14 +39,8 @@ fn pay(edit desk: Desk) -> List<AppealId> {
   sent
 }
 
-fn restart(edit desk: Desk) { desk = Desk.resume(desk.save(), 1h, _ => :upheld) }
-
 fn is_gone(desk: Desk, id: AppealId) -> Bool {
   desk.status(id) is none and desk.case(id) is none and desk.statement(id) is none
-}
-
-fn owed(desk: Desk, id: AppealId) -> Cents? {
-  if desk.status(id) is some(:owed(refund)) { refund.cents } else { none }
 }
 
 test "an appeal that is paid, or closed for any reason, is cleared once its window has ended" {
@@ -58,7 +51,7 @@ test "an appeal that is paid, or closed for any reason, is cleared once its wind
 
     file(edit desk, "A")
     file(edit desk, "B", :rejected)
-    _ = desk.file(own_trip("C"), _ => panic("the image is damaged"))
+    _ = desk.file(own_trip(three_roads("C")), _ => panic("the image is damaged"))
     file(edit desk, "D", finds([("tunnel", "motorcycle")]))
     file(edit desk, "E", finds([("bridge", "coach")]))
     decide_at(edit desk, at(10))
@@ -160,7 +153,7 @@ test "appeals from an older save are cleared too" {
   runs.keeping(() => {
     var desk = Desk.resume(three_appeals, 1h, _ => :upheld)
     expect desk.clear_finished(at(12)) == 2
-    restart(edit desk)
+    restart(edit desk, _ => :upheld)
     expect is_gone(desk, "A") and is_gone(desk, "B")
 
     decide_at(edit desk, at(12))
@@ -177,7 +170,8 @@ test "a cleared appeal's id can't be used again, even after a restart" {
     expect desk.clear_finished(at(12)) == 1
 
     if each(false, true) { restart(edit desk) }
-    expect desk.file(each(own_trip("A"), appeal("A")), _ => :upheld) fails :already_filed
+    again = each(own_trip(three_roads("A")), three_roads("A"))
+    expect desk.file(again, _ => :upheld) fails :already_filed
     expect is_gone(desk, "A") and desk.next_due() is none
   })
 }
@@ -185,12 +179,12 @@ test "a cleared appeal's id can't be used again, even after a restart" {
 test "a cleared refund still counts against its trip, and statements still name it" {
   runs.keeping(() => {
     var desk = Desk.new(1h)
-    _ = desk.file(appeal("A", trip_charge: 700), _ => finds([("plain", "van")]))
+    _ = desk.file(three_roads("A", trip_charge: 700), _ => finds([("plain", "van")]))
     decide_at(edit desk, at(10))
     expect pay(edit desk) == ["A"] and desk.clear_finished(at(12)) == 1
 
     if each(false, true) { restart(edit desk) }
-    _ = desk.file(appeal("B", trip_charge: 700), _ => :upheld)
+    _ = desk.file(three_roads("B", trip_charge: 700), _ => :upheld)
     decide_at(edit desk, at(11))
     statement = desk.statement("B") else panic("a decided appeal has a statement")
     expect statement.lines.map(line => line.ruling)

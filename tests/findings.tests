@@ -1,13 +1,14 @@
 // Decides appeals from the table of findings that README.md shows.
 
-import appeals { Appeal, AppealId, Cents, Class, Desk, Findings, SegmentId, TripId, Verdict }
+import appeals { Appeal, AppealId, Class, Desk, SegmentId, Verdict }
 import io
 import runs
 import sim
 import system { FakeDisk }
 import tasks
 import ../demo/findings { Finding, Reviews }
-import ./three_roads
+import ./helpers { owed, restart }
+import ./samples { finds, own_trip, three_roads }
 
 fn disk_with_no_findings() -> FakeDisk {
   var disk = FakeDisk.new()
@@ -16,12 +17,6 @@ fn disk_with_no_findings() -> FakeDisk {
 }
 
 with Fs, Disk, FileInfo, FileControl = disk_with_no_findings()
-
-fn own_trip(id: AppealId) -> Appeal { Appeal { ..three_roads.appeal(id), trip: TripId(Text(id)) } }
-
-fn owed(desk: Desk, id: AppealId) -> Cents? {
-  if desk.status(id) is some(:owed(refund)) { refund.cents } else { none }
-}
 
 fn car_on_bridge(id: AppealId) -> Finding {
   Finding { appeal: id, segment: "bridge", class: "car" }
@@ -38,8 +33,11 @@ test "a decision sees what was recorded during its window" {
     _ = tasks.all(
       () => runs.keeping(() => {
         var desk = Desk.new(1h)
-        for id in [AppealId("A"), "B"] { _ = desk.file(own_trip(id), findings.look_up) }
-        if is_resumed { desk = Desk.resume(desk.save(), 1h, findings.look_up) }
+        for id in [AppealId("A"), "B"] {
+          _ = desk.file(own_trip(three_roads(id)), findings.look_up)
+        }
+
+        if is_resumed { restart(edit desk, findings.look_up) }
 
         while desk.wait_until_due() { _ = desk.decide_next() }
         expect owed(desk, "A") == 253 and desk.status("B") == :closed(:inconclusive)
@@ -83,14 +81,17 @@ test "a decision sees exactly what was last recorded for each segment before it 
         for step in steps {
           match step {
             :file(driver) => {
-              _ = desk.file(own_trip(driver.id()), findings.look_up) catch :already_filed {}
+              _ = desk.file(
+                own_trip(three_roads(driver.id())),
+                findings.look_up,
+              ) catch :already_filed {}
             }
             :record(driver, road, vehicle) => {
               segment = SegmentId(road.name)
               findings.record(Finding { appeal: driver.id(), segment, class: Class(vehicle.name) })
               recorded.push((driver.id(), road, vehicle))
             }
-            :resume => desk = Desk.resume(desk.save(), 0s, findings.look_up)
+            :resume => restart(edit desk, findings.look_up)
             :decide => if desk.decide_next() is some(id) {
               expect_latest(desk.statement(id) else panic("it was decided"), recorded)
             }
@@ -108,8 +109,8 @@ const bytes_per_appeal = 20_000
 
 fn pay_backlog(ids: [AppealId], is_resumed: Bool) -> Int {
   var desk = Desk.new(0s), cents = 0
-  for id in ids { _ = desk.file(own_trip(id), findings.look_up) }
-  if is_resumed { desk = Desk.resume(desk.save(), 0s, findings.look_up) }
+  for id in ids { _ = desk.file(own_trip(three_roads(id)), findings.look_up) }
+  if is_resumed { restart(edit desk, findings.look_up) }
   while desk.decide_next() is not none {}
   _ = desk.post_refunds(refund => {
     cents += refund.cents
@@ -140,11 +141,11 @@ test "reviewers who record at the same time lose nothing, and a restart finds th
       findings.record(Finding { ..car_on_bridge("A"), segment: SegmentId(Road.all[at].name) })
     }))
 
-    findings.look_up(own_trip("A"))
+    findings.look_up(three_roads("A"))
   }
 
   expect seen is :findings(found) and found.size == 3
-  with Reviews = findings.load() { expect findings.look_up(own_trip("A")) == seen }
+  with Reviews = findings.load() { expect findings.look_up(three_roads("A")) == seen }
 }
 
 test "a record that a crash cut short costs no other, wherever it was cut" {
@@ -158,7 +159,7 @@ test "a record that a crash cut short costs no other, wherever it was cut" {
     with Reviews = findings.load() { findings.record(car_on_bridge("B")) }
     with Reviews = findings.load() {
       for id in [AppealId("A"), "B"] {
-        expect findings.look_up(own_trip(id)) == three_roads.finds([("bridge", "car")])
+        expect findings.look_up(three_roads(id)) == finds([("bridge", "car")])
       }
     }
   }
@@ -177,7 +178,7 @@ fn look_up_in(table: Map<AppealId, Verdict>, appeal: Appeal) -> Verdict {
 test "a decision that is given a table misses what's added to that later" {
   runs.keeping(() => {
     var desk = Desk.new(0s), found = Map<AppealId, Verdict>()
-    _ = desk.file(own_trip("A"), look_up_in(found, _))
+    _ = desk.file(own_trip(three_roads("A")), look_up_in(found, _))
     found["A"] = :upheld
     expect found.size == 1 and desk.decide_next() == "A"
     expect desk.status("A") == :closed(:inconclusive)
@@ -192,7 +193,7 @@ test "each decision that captures a table has a copy of it" {
       found = Map.of(List.filled_by(500, at => AppealId("{at}")), id => (id, Verdict.upheld))
       var desk = Desk.new(0s)
       for id, _ in found {
-        _ = desk.file(own_trip(id), appeal => look_up_in(found, appeal))
+        _ = desk.file(own_trip(three_roads(id)), appeal => look_up_in(found, appeal))
       }
 
       "it fit"
