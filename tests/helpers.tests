@@ -53,3 +53,9 @@ pub fn owed(desk: Desk, id: AppealId) -> Cents? {
 pub fn restart(edit desk: Desk, take decision: Decision = _ => panic("nothing waits")) {
   desk = Desk.resume(desk.save(), desk.window, decision)
 }
+
+pub fn with_bit_changed(saved: [u8], bit: Int) -> List<u8> {
+  var damaged = copy saved
+  damaged[bit / 8] ^= u8(1 << (bit % 8))
+  damaged
+}
