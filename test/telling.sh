@@ -18,7 +18,7 @@ pay 253 cents for appeal A-1,pay 253 cents for appeal A-2,cleared 2 old appeals"
 # ended in 2020, so the day is set back to keep them from being cleared.
 begin
 ask=
-cp "$project/golden/paid_and_waiting.bytes" desk.bytes
+cp "$project/golden/4_clearing/paid_and_waiting.bytes" desk.bytes
 for _ in 1 2; do run DAYS_LATER=-36500; done
 happened "Statement for appeal A-2,pay 253 cents for appeal A-2"
 

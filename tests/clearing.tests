@@ -147,11 +147,11 @@ test "clearing goes by when a window ended, and not by when the appeal was finis
 }
 
 // The release before statements saved this at 10:00. A has been paid, B was rejected, and C waits.
-const three_appeals: [u8] = embed "../golden/three_appeals.bytes"
+const paid_rejected_waiting: [u8] = embed "../golden/2_checksum/paid_rejected_waiting.bytes"
 
 test "appeals from an older save are cleared too" {
   runs.keeping(() => {
-    var desk = Desk.resume(three_appeals, 1h, _ => :upheld)
+    var desk = Desk.resume(paid_rejected_waiting, 1h, _ => :upheld)
     expect desk.clear_finished(at(12)) == 2
     restart(edit desk, _ => :upheld)
     expect is_gone(desk, "A") and is_gone(desk, "B")

@@ -22,13 +22,12 @@ fn busy_desk() -> Desk {
   desk
 }
 
-// What `busy_desk` saved, before and after saves had a checksum. Then those two saved again, once
-// there were statements, once there was clearing, and now.
-const without_checksum: [u8] = embed "../golden/without_checksum.bytes"
-const with_checksum: [u8] = embed "../golden/with_checksum.bytes"
-const upgraded: [u8] = embed "../golden/upgraded.bytes"
-const with_clearing: [u8] = embed "../golden/with_clearing.bytes"
-const with_telling: [u8] = embed "../golden/with_telling.bytes"
+// What `busy_desk` saved in the first two formats, and then the same desk in each later one.
+const bare: [u8] = embed "../golden/1_bare/busy_desk.bytes"
+const with_checksum: [u8] = embed "../golden/2_checksum/busy_desk.bytes"
+const with_reviews: [u8] = embed "../golden/3_reviews/busy_desk.bytes"
+const with_clearing: [u8] = embed "../golden/4_clearing/busy_desk.bytes"
+const with_telling: [u8] = embed "../golden/5_telling/busy_desk.bytes"
 
 test "a resumed desk carries on where the saved one was" {
   Images.check.answer_next(:ok(:upheld))
@@ -119,7 +118,7 @@ test "a save in which any one bit has changed is refused" {
 
 test "what each release saved can still be resumed" {
   runs.keeping(() => {
-    saved = each(without_checksum, with_checksum, upgraded, with_clearing, with_telling)
+    saved = each(bare, with_checksum, with_reviews, with_clearing, with_telling)
     var desk = Desk.resume(saved, 0s, _ => :upheld)
     expect desk.save() == with_telling
     expect desk.status("paid") is some(:paid(_)) and desk.status("closed") == :closed(:rejected)

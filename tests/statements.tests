@@ -300,11 +300,11 @@ test "a statement prints a line for each segment" {
 
 // The release before statements saved this. A names only the bridge, and has been paid. B was
 // upheld after it, and C was rejected. D is for another trip, and is waiting.
-const four_appeals: [u8] = embed "../golden/four_appeals.bytes"
+const shared_bridge: [u8] = embed "../golden/2_checksum/shared_bridge.bytes"
 
 test "in an older save, a refunded appeal has an upheld one's statement, and a closed one has none" {
   runs.keeping(() => {
-    var desk = Desk.resume(four_appeals, 0s, _ => finds_all("van"))
+    var desk = Desk.resume(shared_bridge, 0s, _ => finds_all("van"))
     expect desk.statement("D") is none and desk.decide_next() == "D"
     for _ in 0..2 {
       says(statement_of(desk, "A"), [:misread("car", 253)], 253)
