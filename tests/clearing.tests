@@ -5,7 +5,7 @@ import clock
 import runs
 import sim
 import tasks
-import ./helpers { owed, restart }
+import ./helpers { owed, pay, restart }
 import ./samples { finds, finds_all, own_trip, three_roads }
 
 // Each test starts at 9:00 on this day.
@@ -26,17 +26,6 @@ fn file(edit desk: Desk, id: AppealId, verdict: Verdict = :upheld) {
 fn decide_at(edit desk: Desk, moment: Moment) {
   wait_until(moment)
   while desk.decide_next() is not none {}
-}
-
-// Returns the refunds that were sent, all of which are confirmed.
-fn pay(edit desk: Desk) -> List<AppealId> {
-  var sent = List<AppealId>()
-  _ = desk.post_refunds(refund => {
-    sent.push(refund.appeal)
-    :posted
-  })
-
-  sent
 }
 
 fn is_gone(desk: Desk, id: AppealId) -> Bool {

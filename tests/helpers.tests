@@ -21,6 +21,17 @@ pub fn post(edit desk: Desk) -> Size {
   desk.post_refunds(refund => Payments.post("pay.example", refund))
 }
 
+// Posts with no bank, confirming every refund. Returns the appeals whose refunds were sent.
+pub fn pay(edit desk: Desk) -> List<AppealId> {
+  var sent = List<AppealId>()
+  _ = desk.post_refunds(refund => {
+    sent.push(refund.appeal)
+    :posted
+  })
+
+  sent
+}
+
 // A test gives this its answers, and counts its calls.
 pub port Images {
   check(id: AppealId) within 5s -> Verdict

@@ -29,6 +29,9 @@ const with_reviews: [u8] = embed "../golden/3_reviews/busy_desk.bytes"
 const with_clearing: [u8] = embed "../golden/4_clearing/busy_desk.bytes"
 const with_telling: [u8] = embed "../golden/5_telling/busy_desk.bytes"
 
+// Each appeal's id is its state. The owed and the closed one's drivers are still to be told.
+const every_state: [u8] = embed "../golden/5_telling/every_state.bytes"
+
 test "a resumed desk carries on where the saved one was" {
   Images.check.answer_next(:ok(:upheld))
   saved = runs.keeping(() => {
@@ -129,5 +132,21 @@ test "what each release saved can still be resumed" {
     var told = List<AppealId>()
     desk.tell_drivers(given => told.push(given.appeal))
     expect told == ["waiting"]
+  })
+}
+
+test "a desk with an appeal in every state is saved again byte for byte" {
+  runs.keeping(() => {
+    var desk = Desk.resume(every_state, 0s, check_images)
+    expect desk.save() == every_state
+
+    expect desk.status("waiting") == :waiting and desk.status("closed") == :closed(:rejected)
+    expect desk.status("owed") is some(:owed(_)) and desk.status("paid") is some(:paid(_))
+    expect desk.status("cleared") is none
+    expect file_trip(edit desk, "cleared") fails :already_filed
+
+    var told = List<AppealId>()
+    desk.tell_drivers(given => told.push(given.appeal))
+    expect told == ["owed", "closed"]
   })
 }
