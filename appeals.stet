@@ -5,7 +5,6 @@ pub module
 must be proved
 must only panic explicitly
 
-import bytes { Bytes }
 import clock
 import net
 import tasks
@@ -16,8 +15,8 @@ import ./core/checksum
 import ./core/decision { StoredDecision }
 import ./core/pricing
 import ./core/review
+import ./core/saves { Saved, is_save_of }
 import ./core/statement
-import ./core/stubs { Stub }
 
 pub type Appeal = appeal.Appeal
 pub type AppealId = appeal.AppealId
@@ -114,45 +113,13 @@ pub fn Desk.new(window: Window) -> Desk uses nothing {
   }
 }
 
-// A save from before there was `untold` has none, so its decided appeals count as told.
-data Saved { cases: List<Case>, cleared: List<Stub> = [], untold: List<AppealId> = [] }
-
-Saved is Bytes {
-  is_saved = true
-  version = 2
-
-  fn upgrade(take old: SavedV1) -> Saved {
-    var cases = old.cases
-    book.add_upheld_reviews(edit cases)
-    Saved { cases }
-  }
-}
-
-// A save from before cases had reviews.
-data SavedV1 { cases: List<Case> }
-SavedV1 is Bytes
-
-spec fn is_save_of(saved: [u8], earlier: book.Book, untold: [AppealId]) -> Bool {
-  checksum.is_intact(saved)
-    and bytes.spells(saved[checksum.header_size..], Saved {
-      cases: earlier.cases.values(),
-      cleared: earlier.cleared.values(),
-      untold,
-    })
-    and every id in untold { earlier.has_review(id) }
-}
-
 // Everything that a restart needs, apart from the decisions, which can't be saved. Store it after
 // filing, and between `decide_next` and `post_refunds`: a refund that was posted but not stored is
 // unknown to the next desk, which could grant its segments again.
 pub fn Desk.save(self) -> List<u8> uses nothing {
   claim is_save_of(result, @book, @untold.items())
 
-  checksum.wrap(bytes.encode(Saved {
-    cases: @book.cases.values(),
-    cleared: @book.cleared.values(),
-    untold: @untold.into_list(),
-  }))
+  saves.encode(@book, @untold.into_list())
 }
 
 // The bytes aren't from `Desk.save`, they've been damaged, or what they hold breaks a rule.
@@ -164,8 +131,7 @@ pub fn Desk.resume(saved: [u8], window: Window, take decision: Decision) -> Desk
     uses nothing {
   claim if succeeds { result.window == window }
   claim if succeeds {
-    checksum.unwrap(saved) is some(contents)
-      and bytes.try_decode<Saved>(contents) is some(was)
+    saves.decode(saved) is some(was)
       and identical(result.book.cases.values(), was.cases)
       and identical(result.book.cleared.values(), was.cleared)
       and result.untold.items() == was.untold
@@ -188,8 +154,7 @@ pub fn Desk.resume(saved: [u8], window: Window, take decision: Decision) -> Desk
     }
   }
 
-  contents = checksum.unwrap(saved) else fail Unreadable {}
-  Saved { cases, cleared, untold } = read_saved(contents) else fail Unreadable {}
+  Saved { cases, cleared, untold } = saves.decode(saved) else fail Unreadable {}
   prove every earlier: book.Book, was_untold: List<AppealId> {
     if is_save_of(saved, earlier, was_untold) {
       identical(cases, earlier.cases.values())
@@ -205,34 +170,25 @@ pub fn Desk.resume(saved: [u8], window: Window, take decision: Decision) -> Desk
   Desk.for_book(rebuilt, untold, window, StoredDecision.of(decision))
 }
 
-fn read_saved(contents: [u8]) -> Saved? {
-  claim every was: Saved {
-    if bytes.spells(contents, was) { identical(result, was) }
-  }
-
-  proof maps_go_by_entries()
-  bytes.try_decode<Saved>(contents)
-}
-
 fn Desk.for_book(
-  take saved: book.Book,
+  take rebuilt: book.Book,
   take untold: List<AppealId>,
   window: Window,
   take decision: StoredDecision,
 ) -> Desk fails Unreadable {
-  claim succeeds == every id in untold { saved.has_review(id) }
+  claim succeeds == every id in untold { rebuilt.has_review(id) }
   claim if succeeds {
-    identical(result.book, saved)
+    identical(result.book, rebuilt)
       and result.window == window
-      and result.unposted.items() == saved.cases.keys().filter(id => saved.is_owed(id))
+      and result.unposted.items() == rebuilt.cases.keys().filter(id => rebuilt.is_owed(id))
       and result.untold.items() == untold
   }
 
-  if not untold.all(id => saved.has_review(id)) { fail Unreadable {} }
+  if not untold.all(id => rebuilt.has_review(id)) { fail Unreadable {} }
 
-  spec cases = saved.cases.values()
+  spec cases = rebuilt.cases.values()
   var queue = Heap<Pending>(), unposted = Deque<AppealId>()
-  for place in 0..saved.cases.size {
+  for place in 0..rebuilt.cases.size {
     invariant is_heap(queue.items(), goes_first)
     invariant every pending in queue.items() {
       pending.place < place
@@ -245,17 +201,17 @@ fn Desk.for_book(
         == if at < place and case.status is :waiting { 1 } else { 0 }
     }
 
-    invariant every id in unposted.items() { saved.cases.has(id) }
+    invariant every id in unposted.items() { rebuilt.cases.has(id) }
     invariant every at, case in cases {
       unposted.items().count(id => id == case.appeal.id)
         == if at < place and case.status is :owed(_) { 1 } else { 0 }
     }
 
-    invariant unposted.items() == saved.cases.keys()[..place].filter(id => saved.is_owed(id))
+    invariant unposted.items() == rebuilt.cases.keys()[..place].filter(id => rebuilt.is_owed(id))
 
     invariant unposted.size == cases[..place].count(case => case.status is :owed(_))
 
-    case = saved.cases.value_at(place)
+    case = rebuilt.cases.value_at(place)
     id = case.appeal.id
     match case.status {
       :waiting =>
@@ -265,7 +221,7 @@ fn Desk.for_book(
     }
   }
 
-  Desk { window, book: saved, queue, unposted, untold: Deque.of(untold), resumed_with: decision }
+  Desk { window, book: rebuilt, queue, unposted, untold: Deque.of(untold), resumed_with: decision }
 }
 
 // The appeal that was filed with this id, the end of its review window, and what came of it.

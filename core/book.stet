@@ -34,7 +34,7 @@ pub fn Case.cents(self) -> Cents {
   if @status is :owed(refund) | :paid(refund) { refund.cents } else { 0 }
 }
 
-fn Case.stub(self) -> Stub {
+internal fn Case.stub(self) -> Stub {
   grant = @status.refund().map(refund => Grant {
     trip: @appeal.trip,
     trip_charge: @appeal.trip_charge,

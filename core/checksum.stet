@@ -33,8 +33,7 @@ pub fn wrap(contents: [u8]) -> List<u8> {
 
 // Returns a save's contents, or none if it's damaged.
 pub fn unwrap(saved: [u8]) -> [u8]? {
-  claim if is_intact(saved) { result == saved[6..] }
-  claim if result is some(contents) { is_intact(saved) or contents == saved }
+  claim if is_intact(saved) { result == saved[6..] } else { result is none }
   claim if has_one_wrong_byte(saved) { result is none }
 
   prove every at in 0..saved.size {
@@ -46,9 +45,6 @@ pub fn unwrap(saved: [u8]) -> [u8]? {
   }
 
   match saved {
-    // The first release saved bare contents, which begin like this. Both bytes differ from "TA", so
-    // one wrong byte can't get a newer save past its checksum.
-    [0x81, 0xfe, ..] => saved
     ['T', 'A', _, _, _, _, ..] if saved.le32(2) == crc.crc32(0, saved[header_size..]) =>
       saved[header_size..]
     else => none

@@ -132,49 +132,49 @@ proof fn accounts_judge_alike(accounts: Map<TripId, Account>, all: [Stub], case:
 }
 
 // Makes a book from what was saved, or returns none if that breaks a rule.
-pub fn Book.of(take saved: List<Case>, take saved_stubs: List<Stub>) -> Book? {
-  spec all = all_stubs(old saved, old saved_stubs)
+pub fn Book.of(take cases: List<Case>, take cleared: List<Stub>) -> Book? {
+  spec all = all_stubs(old cases, old cleared)
 
-  claim if keep_rules(saved, saved_stubs) { result is not none }
+  claim if keep_rules(cases, cleared) { result is not none }
   claim if result is some(book) {
-    identical(book.cases.values(), saved) and identical(book.cleared.values(), saved_stubs)
+    identical(book.cases.values(), cases) and identical(book.cleared.values(), cleared)
   }
 
-  accounts = try accounts_for(saved.map(case => case.stub()) + saved_stubs)
-  prove every case in saved {
+  accounts = try accounts_for(cases.map(case => case.stub()) + cleared)
+  prove every case in cases {
     if is_justified(case, all) { case.is_settled_by(accounts) }
   } by {
     accounts_judge_alike(accounts, all, case)
   }
 
-  if not saved.all(case => is_borne_out(case, accounts)) { return none }
+  if not cases.all(case => is_borne_out(case, accounts)) { return none }
 
-  cases = try by_id(saved, case => case.appeal.id)
-  if saved_stubs.any(stub => cases.has(stub.id)) { return none }
-  Book { cases, cleared: try by_id(saved_stubs, stub => stub.id), accounts }
+  cases_by_id = try by_id(cases, case => case.appeal.id)
+  if cleared.any(stub => cases_by_id.has(stub.id)) { return none }
+  Book { cases: cases_by_id, cleared: try by_id(cleared, stub => stub.id), accounts }
 }
 
 // Returns none if two items have the same id.
-fn by_id<T: Owned + Copy>(take saved: List<T>, id_of: pure fn(T) -> AppealId) -> Map<AppealId, T>? {
-  claim (result is not none) == every j in 0..saved.size {
-    every i in 0..j { id_of(saved[i]) != id_of(saved[j]) }
+fn by_id<T: Owned + Copy>(take items: List<T>, id_of: pure fn(T) -> AppealId) -> Map<AppealId, T>? {
+  claim (result is not none) == every j in 0..items.size {
+    every i in 0..j { id_of(items[i]) != id_of(items[j]) }
   }
 
-  claim if result is some(items) {
-    identical(items.values(), saved) and every id, item in items { id_of(item) == id }
+  claim if result is some(map) {
+    identical(map.values(), items) and every id, item in map { id_of(item) == id }
   }
 
-  var items = Map<AppealId, T>()
-  for at, item in take saved {
-    invariant identical(items.values(), (old saved)[..at])
-    invariant every id, earlier in items { id_of(earlier) == id }
+  var map = Map<AppealId, T>()
+  for at, item in take items {
+    invariant identical(map.values(), (old items)[..at])
+    invariant every id, earlier in map { id_of(earlier) == id }
 
     id = id_of(item)
-    if items.has(id) { return none }
-    items[id] = item
+    if map.has(id) { return none }
+    map[id] = item
   }
 
-  items
+  map
 }
 
 // The accounts hold the stubs' refunds, and nothing else.
@@ -195,7 +195,7 @@ spec fn hold_refunds(accounts: Map<TripId, Account>, all: [Stub]) -> Bool {
 }
 
 // Returns none if a trip's refunds share a segment, or exceed its charge.
-fn accounts_for(take all: List<Stub>) -> Map<TripId, Account>? {
+internal fn accounts_for(take all: List<Stub>) -> Map<TripId, Account>? {
   claim if share_no_segment(all) and are_within_charges(all) { result is not none }
   claim if result is some(accounts) {
     hold_refunds(accounts, all) and every trip, account in accounts {
@@ -258,23 +258,5 @@ fn is_borne_out(case: Case, accounts: Map<TripId, Account>) -> Bool {
   follows_review and match accounts.get(case.appeal.trip) {
     some(account) => account.bears_out(case.appeal, review, case.cents())
     none => Account.new().bears_out(case.appeal, review, case.cents())
-  }
-}
-
-// Before reviews were kept, only an upheld appeal had a refund, and that left out just the segments
-// that were already refunded. A closed appeal gets no review, since nothing says which those were.
-pub fn add_upheld_reviews(edit cases: [Case]) {
-  claim every at, was in old cases {
-    identical(cases[at], Case { ..was, review: cases[at].review })
-  }
-
-  // If there are no accounts, `Book.of` refuses these too.
-  accounts = accounts_for(cases.map(case => case.stub())) else return
-  for edit case in cases {
-    if case.status is not (:owed(_) | :paid(_)) { continue }
-    account = accounts.get(case.appeal.trip) else panic("each refund is in its trip's account")
-    var already_refunded = account.already_refunded(case.appeal)
-    already_refunded.retain((_, by) => by != case.appeal.id)
-    case.review = Review { verdict: :upheld, already_refunded }
   }
 }

@@ -1,8 +1,11 @@
 // Forges saves, to see which of them `resume` accepts.
 
 import runs
-import ./tests/helpers { check_images, with_bit_changed }
-import ./tests/samples { bridge_appeal, car_appeal, finds, segment }
+import ../appeals {
+  Cents, Class, Desk, ReasonClosed, Refund, SegmentId, TripId, Unreadable, Verdict,
+}
+import ../tests/helpers { check_images, with_bit_changed }
+import ../tests/samples { bridge_appeal, car_appeal, finds, segment }
 
 fn resumes(saved: [u8]) -> Bool {
   runs.keeping(() => {
@@ -16,9 +19,13 @@ fn forge(contents: Saved) -> List<u8> { checksum.wrap(bytes.encode(contents)) }
 // As the first release saved them, with no checksum.
 fn bare_save(take cases: List<Case>) -> List<u8> { bytes.encode(SavedV1 { cases }) }
 
+fn cases_of(desk: Desk) -> List<Case> {
+  (decode(desk.save()) else panic("it was just saved")).cases
+}
+
 // What the first release would have saved of this desk.
 fn without_reviews(desk: Desk) -> List<u8> {
-  bare_save(desk.book.cases.map((_, case) => Case { ..case, review: none }))
+  bare_save(cases_of(desk).map(case => Case { ..case, review: none }))
 }
 
 // A save in which "1" was refunded for the bridge, and "2" is `case`.
@@ -159,8 +166,9 @@ test "an older save gives each refunded appeal the review that it would have tod
     }
 
     resumed = Desk.resume(without_reviews(desk), 0s, check_images)
-    for id, case in desk.book.cases {
-      expect resumed.case(id)
+    for case in cases_of(desk) {
+      expect desk.case(case.appeal.id) == case
+      expect resumed.case(case.appeal.id)
         == if case.status is :closed(_) { Case { ..case, review: none } } else { case }
     }
   })
