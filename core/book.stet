@@ -5,7 +5,7 @@ part clearing, rebuilding
 import ./account { Account, Refund }
 import ./appeal { Appeal, AppealId, Cents, Refusal, Segment, SegmentId, TripId }
 import ./review { Findings, ReasonClosed, Review, Verdict }
-import ./stubs { Grant, Stub, granted_on }
+import ./stubs { Grant, Stub, names_charge, refunded_on }
 
 pub type Status = waiting | closed(ReasonClosed) | owed(Refund) | paid(Refund)
 
@@ -34,7 +34,16 @@ pub fn Case.cents(self) -> Cents {
   if @status is :owed(refund) | :paid(refund) { refund.cents } else { 0 }
 }
 
+// The book's claims count a case's refund through this, so it has claims of its own.
 internal fn Case.stub(self) -> Stub {
+  claim result.id == @appeal.id and (result.grant is none) == (@status.refund() is none)
+  claim if result.grant is some(kept) and @status.refund() is some(refund) {
+    kept.trip == @appeal.trip
+      and kept.trip_charge == @appeal.trip_charge
+      and identical(kept.segments, refund.segments)
+      and kept.cents == refund.cents
+  }
+
   grant = @status.refund().map(refund => Grant {
     trip: @appeal.trip,
     trip_charge: @appeal.trip_charge,
@@ -72,21 +81,10 @@ proof fn stays_settled(case: Case, earlier: Map<TripId, Account>, now: Map<TripI
   claim if case.is_settled_by(earlier) { case.is_settled_by(now) }
 }
 
-spec fn Case.cents_on(self, trip: TripId) -> Int {
-  if @appeal.trip == trip and @status.refund() is some(refund) { refund.cents } else { 0 }
-}
+spec fn stubs_of(cases: [Case]) -> [Stub] { cases.map(case => case.stub()) }
 
-// All that the trip's appeals are owed or have been paid.
-spec fn refunded_on(cases: [Case], trip: TripId) -> Int { cases.sum(case => case.cents_on(trip)) }
-
-// Whether one of the trip's refunded appeals named this as the trip's charge.
-spec fn names_charge(cases: [Case], trip: TripId, charge: Int) -> Bool {
-  any case in cases {
-    case.appeal.trip == trip
-      and case.status.refund() is not none
-      and case.appeal.trip_charge == charge
-  }
-}
+// The rules about ids and money are the same for an appeal whether or not it has been cleared.
+spec fn all_stubs(cases: [Case], cleared: [Stub]) -> [Stub] { stubs_of(cases) + cleared }
 
 pub type Book {
   pub readonly cases: Map<AppealId, Case> = Map(),  // In the order of filing.
@@ -120,14 +118,9 @@ pub type Book {
     }
   }
   // An account's total is what its trip's appeals hold, and its charge is what one of them named.
-  claim every trip: TripId {
-    (@accounts.get(trip)?.total else 0)
-      == refunded_on(@cases.values(), trip) + granted_on(@cleared.values(), trip)
-  }
+  claim every trip: TripId { (@accounts.get(trip)?.total else 0) == @refunded_on(trip) }
   claim every trip, account in @accounts {
-    account.charge == 0
-      or names_charge(@cases.values(), trip, account.charge)
-      or stubs.names_charge(@cleared.values(), trip, account.charge)
+    account.charge == 0 or names_charge(@stubs(), trip, account.charge)
   }
   claim every method except [clear] { @continues(old self) }
 
@@ -160,10 +153,10 @@ pub spec fn Book.refund_of(self, id: AppealId) -> Refund? {
   if @cases.get(id) is some(case) { case.status.refund() } else { (try @cleared.get(id)).refund() }
 }
 
+spec fn Book.stubs(self) -> [Stub] { all_stubs(@cases.values(), @cleared.values()) }
+
 // All that has been granted for the trip, even to appeals that have been cleared.
-pub spec fn Book.refunded_on(self, trip: TripId) -> Int {
-  refunded_on(@cases.values(), trip) + granted_on(@cleared.values(), trip)
-}
+pub spec fn Book.refunded_on(self, trip: TripId) -> Int { refunded_on(@stubs(), trip) }
 
 pub fn Book.status(self, id: AppealId) -> Status? { @cases.get(id)?.status }
 
@@ -284,10 +277,10 @@ pub fn Book.decide(edit self, id: AppealId, take verdict: Verdict) {
   case.decide(verdict, edit @accounts.get_or_insert(case.appeal.trip, Account.new()))
 
   prove @cases.get(id) is some(decided) and every trip: TripId {
-    refunded_on(@cases.values(), trip)
-        == refunded_on((old @cases).values(), trip) + decided.cents_on(trip)
+    refunded_on(stubs_of(@cases.values()), trip)
+        == refunded_on(stubs_of((old @cases).values()), trip) + decided.stub().cents_on(trip)
       and (@accounts.get(trip)?.total else 0)
-        == ((old @accounts).get(trip)?.total else 0) + decided.cents_on(trip)
+        == ((old @accounts).get(trip)?.total else 0) + decided.stub().cents_on(trip)
   }
 
   prove every _, was in old @cases { was.is_settled_by(@accounts) } by {
@@ -296,8 +289,8 @@ pub fn Book.decide(edit self, id: AppealId, take verdict: Verdict) {
 
   prove @cases.get(id) is some(decided) and decided.is_settled_by(@accounts)
   prove every trip: TripId, charge: Cents {
-    if names_charge((old @cases).values(), trip, charge) {
-      names_charge(@cases.values(), trip, charge)
+    if names_charge(stubs_of((old @cases).values()), trip, charge) {
+      names_charge(stubs_of(@cases.values()), trip, charge)
     }
   }
 }

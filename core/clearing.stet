@@ -14,7 +14,7 @@ fn Case.can_be_cleared(self, ended_before: Moment) -> Bool {
 }
 
 spec fn refunded_to_old(cases: [Case], trip: TripId, moment: Moment) -> Int {
-  cases.sum(case => if case.is_old(moment) { case.cents_on(trip) } else { 0 })
+  cases.sum(case => if case.is_old(moment) { case.stub().cents_on(trip) } else { 0 })
 }
 
 // Cuts each finished appeal whose window ended before that moment down to its stub, and returns how
@@ -40,8 +40,8 @@ pub fn Book.clear(edit self, ended_before: Moment) -> Size {
   add_stubs(edit @cleared, @cases, ended_before)
   remove_old(edit @cases, ended_before)
   prove every trip: TripId {
-    refunded_on(was, trip)
-      == refunded_on(@cases.values(), trip) + refunded_to_old(was, trip, ended_before)
+    refunded_on(stubs_of(was), trip)
+      == refunded_on(stubs_of(@cases.values()), trip) + refunded_to_old(was, trip, ended_before)
   }
 
   size_before - @cases.size
@@ -58,15 +58,15 @@ fn add_stubs(edit cleared: Map<AppealId, Stub>, cases: Map<AppealId, Case>, ende
   }
 
   claim every trip: TripId {
-    granted_on(cleared.values(), trip)
-      == granted_on((old cleared).values(), trip)
+    refunded_on(cleared.values(), trip)
+      == refunded_on((old cleared).values(), trip)
         + refunded_to_old(cases.values(), trip, ended_before)
   }
 
   for at in 0..cases.size {
     invariant every trip: TripId {
-      granted_on(cleared.values(), trip)
-        == granted_on((old cleared).values(), trip)
+      refunded_on(cleared.values(), trip)
+        == refunded_on((old cleared).values(), trip)
           + refunded_to_old(cases.values()[..at], trip, ended_before)
     }
 

@@ -3,11 +3,6 @@
 
 part of book
 
-// The rules about ids and money are the same for an appeal whether or not it has been cleared.
-spec fn all_stubs(cases: [Case], cleared: [Stub]) -> [Stub] {
-  cases.map(case => case.stub()) + cleared
-}
-
 // A book's rules, in terms of what's saved of it.
 pub spec fn keep_rules(cases: [Case], cleared: [Stub]) -> Bool {
   opaque
@@ -36,10 +31,10 @@ spec fn share_no_segment(all: [Stub]) -> Bool {
 
 spec fn are_within_charges(all: [Stub]) -> Bool {
   every trip: TripId {
-    granted_on(all, trip) == 0 or any stub in all {
+    refunded_on(all, trip) == 0 or any stub in all {
       stub.grant is some(grant)
         and grant.trip == trip
-        and granted_on(all, trip) <= grant.trip_charge
+        and refunded_on(all, trip) <= grant.trip_charge
     }
   }
 }
@@ -52,7 +47,7 @@ spec fn is_justified(case: Case, all: [Stub]) -> Bool {
     and case.follows_review()
     and if case.review is some(review) {
       (case.cents() >= review.worth(case.appeal)
-          or granted_on(all, trip) >= case.appeal.trip_charge)
+          or refunded_on(all, trip) >= case.appeal.trip_charge)
         and every id, by in review.already_refunded { was_refunded_by(all, trip, id, by) }
     }
 }
@@ -65,7 +60,7 @@ spec fn was_refunded_by(all: [Stub], trip: TripId, id: SegmentId, by: AppealId) 
 pub proof fn every_book_keeps_rules(book: Book) {
   claim keep_rules(book.cases.values(), book.cleared.values())
 
-  all = all_stubs(book.cases.values(), book.cleared.values())
+  all = book.stubs()
   prove every case in book.cases.values() {
     any stub in all { identical(stub, case.stub()) }
   }
@@ -111,7 +106,7 @@ pub proof fn every_book_keeps_rules(book: Book) {
 
   prove share_no_segment(all)
   prove every trip, account in book.accounts {
-    account.charge == 0 or stubs.names_charge(all, trip, account.charge)
+    account.charge == 0 or names_charge(all, trip, account.charge)
   }
 
   prove are_within_charges(all)
@@ -125,7 +120,7 @@ proof fn accounts_judge_alike(accounts: Map<TripId, Account>, all: [Stub], case:
   require hold_refunds(accounts, all)
 
   spec account = account_of(accounts, case.appeal.trip)
-  claim account.total == granted_on(all, case.appeal.trip)
+  claim account.total == refunded_on(all, case.appeal.trip)
   claim every id: SegmentId, by: AppealId {
     (account.refunded_by.get(id) == by) == was_refunded_by(all, case.appeal.trip, id, by)
   }
@@ -191,7 +186,7 @@ spec fn hold_refunds(accounts: Map<TripId, Account>, all: [Stub]) -> Bool {
         refund.trip == trip and any stub in all { stub.refund() == refund }
       }
     }
-    and every trip: TripId { (accounts.get(trip)?.total else 0) == granted_on(all, trip) }
+    and every trip: TripId { (accounts.get(trip)?.total else 0) == refunded_on(all, trip) }
 }
 
 // Returns none if a trip's refunds share a segment, or exceed its charge.
@@ -199,7 +194,7 @@ internal fn accounts_for(take all: List<Stub>) -> Map<TripId, Account>? {
   claim if share_no_segment(all) and are_within_charges(all) { result is not none }
   claim if result is some(accounts) {
     hold_refunds(accounts, all) and every trip, account in accounts {
-      account.charge == 0 or stubs.names_charge(all, trip, account.charge)
+      account.charge == 0 or names_charge(all, trip, account.charge)
     }
   }
 
@@ -208,13 +203,13 @@ internal fn accounts_for(take all: List<Stub>) -> Map<TripId, Account>? {
   for at, stub in take all {
     invariant hold_refunds(accounts, (old all)[..at])
     invariant every trip, account in accounts {
-      account.charge == 0 or stubs.names_charge(old all, trip, account.charge)
+      account.charge == 0 or names_charge(old all, trip, account.charge)
     }
 
     refund = stub.refund() else continue
     charge = charges.get(refund.trip) else panic("each trip that has a refund has a charge")
-    prove granted_on((old all)[..at], refund.trip) + refund.cents
-      <= granted_on(old all, refund.trip)
+    prove refunded_on((old all)[..at], refund.trip) + refund.cents
+      <= refunded_on(old all, refund.trip)
     edit account = accounts.get_or_insert(refund.trip, Account.new())
     if not account.restore(refund, charge) { return none }
   }
@@ -225,7 +220,7 @@ internal fn accounts_for(take all: List<Stub>) -> Map<TripId, Account>? {
 // A trip's refunds may have been granted in any order, so their total is held to the highest charge
 // that their appeals named.
 fn highest_charges(all: [Stub]) -> Map<TripId, Cents> {
-  claim every trip, charge in result { stubs.names_charge(all, trip, charge) }
+  claim every trip, charge in result { names_charge(all, trip, charge) }
   claim every stub in all {
     if stub.grant is some(grant) {
       result.get(grant.trip) is some(charge) and grant.trip_charge <= charge

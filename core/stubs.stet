@@ -1,4 +1,5 @@
 // What has to be remembered of an appeal for good, so that no id or segment is ever used twice.
+// Every case has a stub too, so a trip's total and its charge are only described here.
 
 import ./account { Refund }
 import ./appeal { AppealId, Cents, SegmentId, TripId }
@@ -21,8 +22,8 @@ pub spec fn Stub.cents_on(self, trip: TripId) -> Int {
   if @grant is some(grant) and grant.trip == trip { grant.cents } else { 0 }
 }
 
-// All that these appeals were granted for the trip.
-pub spec fn granted_on(stubs: [Stub], trip: TripId) -> Int {
+// All that these appeals are owed or have been paid for the trip.
+pub spec fn refunded_on(stubs: [Stub], trip: TripId) -> Int {
   stubs.sum(stub => stub.cents_on(trip))
 }
 
