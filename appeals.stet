@@ -114,8 +114,10 @@ pub fn Desk.new(window: Window) -> Desk uses nothing {
 }
 
 // Everything that a restart needs, apart from the decisions, which can't be saved. Store it after
-// filing, and between `decide_next` and `post_refunds`: a refund that was posted but not stored is
-// unknown to the next desk, which could grant its segments again.
+// filing, and after `decide_next` but before `tell_drivers` or `post_refunds`. A decision that
+// wasn't stored runs again after a crash, so its driver could be told something else, and its
+// segments could be granted twice. Store it once more after telling, posting and clearing, or the
+// next desk repeats those.
 pub fn Desk.save(self) -> List<u8> uses nothing {
   claim is_save_of(result, @book, @untold.items())
 

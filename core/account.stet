@@ -14,8 +14,8 @@ pub spec fn Refund.fits(self, appeal: Appeal, review: Review) -> Bool {
     and every id: SegmentId { @segments.has(id) == review.covers(appeal, id) }
 }
 
-// Checks a refund that was saved against its appeal.
-internal fn Refund.is_for(self, appeal: Appeal, review: Review) -> Bool {
+// Tests `fits` for a refund that was saved.
+internal fn Refund.check_fits(self, appeal: Appeal, review: Review) -> Bool {
   proved require appeal.is_well_formed() and review.verdict.fits(appeal)
   claim result == @fits(appeal, review)
 
@@ -93,8 +93,8 @@ pub spec fn Account.has_settled(self, appeal: Appeal, review: Review, cents: Cen
     and (cents >= review.worth(appeal) or @total >= appeal.trip_charge)
 }
 
-// Checks a review that was saved, once all of the trip's refunds have been put back.
-pub fn Account.bears_out(self, appeal: Appeal, review: Review, cents: Cents) -> Bool {
+// Tests `has_settled` for a saved review, once all of the trip's refunds have been put back.
+pub fn Account.check_has_settled(self, appeal: Appeal, review: Review, cents: Cents) -> Bool {
   proved require appeal.is_well_formed() and review.verdict.fits(appeal)
   claim result == @has_settled(appeal, review, cents)
 

@@ -1,4 +1,4 @@
-// What a driver asks for, and what that is worth if it's upheld.
+// What a driver asks for, and what each segment is worth at another class.
 
 import ./pricing { Kilometres, Rate }
 
@@ -44,18 +44,18 @@ Refusal is Shown {
   }
 }
 
-// What the segment adds to a refund. A segment that lacks a rate is refused, so its 0 is never
-// paid.
-pub spec fn Segment.worth(self, claimed: Class) -> Int {
+// What the segment adds to a refund if it should have been charged as `class`, whether that was
+// claimed or found. A class that lacks a rate is refused, so its 0 is never paid.
+pub spec fn Segment.worth(self, class: Class) -> Int {
   charged_rate = @rates.get(@charged_as) else return 0
-  claimed_rate = @rates.get(claimed) else return 0
-  pricing.rounded_difference(charged_rate, claimed_rate, @distance)
+  due_rate = @rates.get(class) else return 0
+  pricing.rounded_difference(charged_rate, due_rate, @distance)
 }
 
-pub spec fn Segment.is_priced(self, claimed: Class) -> Bool {
+pub spec fn Segment.is_priced(self, class: Class) -> Bool {
   @rates.has(@charged_as)
-    and @rates.has(claimed)
-    and Int.min_value() <= @worth(claimed) <= Int.max_value()
+    and @rates.has(class)
+    and Int.min_value() <= @worth(class) <= Int.max_value()
 }
 
 pub spec fn Appeal.is_well_formed(self) -> Bool {
@@ -66,11 +66,12 @@ pub spec fn Appeal.is_well_formed(self) -> Bool {
     }
 }
 
-internal fn Segment.overcharge(self, claimed: Class) -> Int? {
-  claim (result is not none) == @is_priced(claimed)
-  claim if result is some(cents) { cents == @worth(claimed) }
+// Works out `worth`, or returns none unless the segment `is_priced`.
+internal fn Segment.overcharge(self, class: Class) -> Int? {
+  claim (result is not none) == @is_priced(class)
+  claim if result is some(cents) { cents == @worth(class) }
 
-  pricing.overcharge(try @rates.get(@charged_as), try @rates.get(claimed), @distance)
+  pricing.overcharge(try @rates.get(@charged_as), try @rates.get(class), @distance)
 }
 
 // Returns the first thing that is wrong with the appeal, taken by itself.

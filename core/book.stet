@@ -251,7 +251,7 @@ fn Case.decide(edit self, take verdict: Verdict, edit account: Account) {
   }
 
   already_refunded = account.already_refunded(@appeal)
-  if not verdict.is_valid_for(@appeal) {
+  if not verdict.check_fits(@appeal) {
     @status = :closed(:invalid_findings)
     @review = Review { verdict: :inconclusive, already_refunded }
     return

@@ -7,7 +7,7 @@ pub spec fn Case.is_old(self, moment: Moment) -> Bool {
   @status is not (:waiting | :owed(_)) and moment > @review_ends
 }
 
-fn Case.can_be_cleared(self, ended_before: Moment) -> Bool {
+fn Case.check_is_old(self, ended_before: Moment) -> Bool {
   claim result == @is_old(ended_before)
 
   @status is :closed(_) | :paid(_) and @review_ends < ended_before
@@ -81,7 +81,7 @@ fn add_stubs(edit cleared: Map<AppealId, Stub>, cases: Map<AppealId, Case>, ende
     }
 
     case = cases.value_at(at)
-    if case.can_be_cleared(ended_before) { cleared[cases.key_at(at)] = case.stub() }
+    if case.check_is_old(ended_before) { cleared[cases.key_at(at)] = case.stub() }
   }
 }
 
@@ -98,5 +98,5 @@ fn remove_old(edit cases: Map<AppealId, Case>, ended_before: Moment) {
     }
   }
 
-  cases.retain((_, case) => not case.can_be_cleared(ended_before))
+  cases.retain((_, case) => not case.check_is_old(ended_before))
 }

@@ -142,7 +142,7 @@ pub fn Book.of(take cases: List<Case>, take cleared: List<Stub>) -> Book? {
     accounts_judge_alike(accounts, all, case)
   }
 
-  if not cases.all(case => is_borne_out(case, accounts)) { return none }
+  if not cases.all(case => check_case(case, accounts)) { return none }
 
   cases_by_id = try by_id(cases, case => case.appeal.id)
   if cleared.any(stub => cases_by_id.has(stub.id)) { return none }
@@ -237,21 +237,22 @@ fn highest_charges(all: [Stub]) -> Map<TripId, Cents> {
   charges
 }
 
-fn is_borne_out(case: Case, accounts: Map<TripId, Account>) -> Bool {
+// Tests the claims that a book makes of each of its cases.
+fn check_case(case: Case, accounts: Map<TripId, Account>) -> Bool {
   claim result
     == (case.appeal.is_well_formed() and case.follows_review() and case.is_settled_by(accounts))
 
   if case.appeal.refusal() is not none { return false }
   review = case.review else return case.status is :waiting | :closed(_)
-  follows_review = review.verdict.is_valid_for(case.appeal) and match case.status {
+  follows_review = review.verdict.check_fits(case.appeal) and match case.status {
     :waiting => false
     :closed(:invalid_findings) => review.verdict is :inconclusive
     :closed(reason) => reason == review.verdict.reason_to_close(case.appeal)
-    :owed(refund) | :paid(refund) => refund.is_for(case.appeal, review)
+    :owed(refund) | :paid(refund) => refund.check_fits(case.appeal, review)
   }
 
   follows_review and match accounts.get(case.appeal.trip) {
-    some(account) => account.bears_out(case.appeal, review, case.cents())
-    none => Account.new().bears_out(case.appeal, review, case.cents())
+    some(account) => account.check_has_settled(case.appeal, review, case.cents())
+    none => Account.new().check_has_settled(case.appeal, review, case.cents())
   }
 }

@@ -28,7 +28,7 @@ pub spec fn Verdict.fits(self, appeal: Appeal) -> Bool {
     }
 }
 
-internal fn Verdict.is_valid_for(self, appeal: Appeal) -> Bool {
+internal fn Verdict.check_fits(self, appeal: Appeal) -> Bool {
   claim result == @fits(appeal)
 
   :findings(found) = self else return true
