@@ -26,7 +26,6 @@ build_and_start() {
 commands=$(shown sh 1)
 bash -c "${commands//PATH/\"$project\"}" > ../log 2>&1
 save_shown main.stet
-save_shown office.stet
 build_and_start
 
 # Now add the table of findings. Blank lines separate the edits to main.stet.
