@@ -313,6 +313,13 @@ pub proof fn no_segment_is_refunded_twice(book: Book, a: AppealId, b: AppealId, 
       and first.trip == second.trip {
     not (first.segments.has(id) and second.segments.has(id))
   }
+
+  // An account says which one appeal has refunded each of its trip's segments.
+  prove every by: AppealId {
+    if book.refund_of(by) is some(refund) and refund.segments.has(id) {
+      book.accounts.get(refund.trip) is some(account) and account.refunded_by.get(id) == by
+    }
+  }
 }
 
 // The harm itself: if no appeal says that a trip was charged more than `charged`, then no more than

@@ -44,6 +44,17 @@ pub fn Book.clear(edit self, ended_before: Moment) -> Size {
       == refunded_on(stubs_of(@cases.values()), trip) + refunded_to_old(was, trip, ended_before)
   }
 
+  // Each case keeps its stub, wherever that now is, so an account's charge is still named.
+  prove every case in was {
+    any stub in all_stubs(@cases.values(), @cleared.values()) { identical(stub, case.stub()) }
+  } by {
+    if case.is_old(ended_before) {
+      prove any stub in @cleared.values() { identical(stub, case.stub()) }
+    } else {
+      prove any kept in @cases.values() { identical(kept, case) }
+    }
+  }
+
   size_before - @cases.size
 }
 
