@@ -287,15 +287,16 @@ The desk sees only the program's limit, and only stops that reach it. So don't r
 
 ## What's proved
 
-The proofs are about one desk and one save, so that no money moves twice across a crash also rests
-on what's up to you. A task that has run out of time counts as canceled here.
+The proofs are about one desk and one save. Across a crash, paying only once also depends on the
+section above. A task that has run out of time counts as canceled here.
 
 **Filing and deciding**
 
 - An appeal is accepted exactly when its id is new and it has segments, all different, that can be
   priced at the claimed class. It's then never altered, and only clearing removes it.
 - A decision is run only by `decide_next`, and only for a waiting appeal whose window has ended, by
-  the wall clock. Its outcome never changes, except that an owed refund becomes paid.
+  the wall clock. That appeal never waits again, and its outcome never changes, except that an owed
+  refund becomes paid.
 - `decide_next` decides an appeal whenever one is due, unless its task is canceled. It takes the one
   whose window ended first, and of those that tie, the one that was filed first.
 - `next_due` is the end of the earliest waiting appeal's window, and is none only if nothing waits.
